@@ -1,0 +1,13 @@
+# Notes
+
+## Open questions about the spec
+- SPEC.md says that a product beyond the range saturates. We read that as holding at both ends, so a product that's too small stops at the smallest positive value and doesn't become zero. Zero then always means "impossible".
+- SPEC.md doesn't say what dividing by zero gives. It fails.
+
+## Rules that must always hold
+1. A product or a quotient of stored values is exact while it stays in range.
+2. Beyond the range, a result stops at the nearer end. It never wraps round, and something that's possible never becomes zero.
+3. Every sum is within the stated error of the same sum done slowly at higher precision, however many terms it has.
+4. Adding zero changes nothing, and multiplying by zero gives zero.
+5. Working on a whole slice gives the same bits as working on one number at a time.
+6. A date's likelihood counts every way that rings could be missing, and counts each way once.
