@@ -1,0 +1,29 @@
+// Laws about the package, stated as a user would see them. This file is only here for its proofs.
+import ./lognum { LogNum, one, zero }
+
+pub proof fn numbers_compare_as_their_logarithms(a: LogNum, b: LogNum) {
+  claim zero <= a
+  claim if a.steps() is some(x) and b.steps() is some(y) {
+    (a < b) == (x < y) and (a == b) == (x == y)
+  }
+}
+
+pub proof fn only_zero_makes_a_product_zero(a: LogNum, b: LogNum) {
+  claim (a.mul(b) == zero) == (a == zero or b == zero)
+}
+
+// If a product wrapped round, more evidence against something could make it look likelier.
+pub proof fn products_never_wrap(a: LogNum, b: LogNum, factor: LogNum) {
+  claim if factor <= one { a.mul(factor) <= a }
+  claim if factor >= one { a.mul(factor) >= a }
+  claim if a <= b { a.mul(factor) <= b.mul(factor) }
+}
+
+pub proof fn factors_can_be_swapped(a: LogNum, b: LogNum) { claim a.mul(b) == b.mul(a) }
+
+pub fn dividing_undoes_multiplying(a: LogNum, b: LogNum) -> Bool {
+  require b != zero, not a.mul(b).is_saturated()
+  claim succeeds and result
+
+  a.mul(b).div(b) == a
+}
