@@ -8,8 +8,13 @@ pub module
 
 must only panic explicitly
 
+import ./gaussian
+
 pub const steps_per_doubling = 1 << 16
 pub const max_steps = (1 << 31) - 1
+
+// How far one addition can be from the true sum, in steps. That's a relative error of 6.7e-6.
+pub const add_error_steps = 0.625
 
 // The range is the same on both sides of one, so every positive value has an exact reciprocal.
 pub type Steps = Int where -max_steps <= it <= max_steps
@@ -100,6 +105,25 @@ pub fn LogNum.div(self, divisor: LogNum) -> LogNum fails DivisionByZero {
 
   if divisor.is_zero() { fail DivisionByZero {} }
   @mul(LogNum { log: -divisor.log })
+}
+
+// Returns the sum to within `add_error_steps`, or `largest` if it's beyond the range.
+pub inline fn LogNum.add(self, other: LogNum) -> LogNum {
+  // The correction depends on the gap alone, so a test of every gap covers every pair of numbers.
+  claim if @steps() is some(a) and other.steps() is some(b) {
+    result.steps() is some(steps)
+      and steps == saturated(max(a, b) + gaussian.correction(u32((a - b).abs())))
+  } else {
+    result == if self == zero { other } else { self }
+  }
+
+  high = max(@log, other.log)
+  low = min(@log, other.log)
+
+  // The gap can be too wide for an i32, but it always fits a u32.
+  correction = gaussian.correction(u32.wrap(high -% low))
+  rise = if low == zero_log { 0 } else { correction }
+  LogNum { log: min(high, max_steps - rise) + rise }
 }
 
 // The logarithm that's stored for a result whose exact logarithm is `steps`.

@@ -35,3 +35,53 @@ test "the stored bits are the logarithm in two's complement, and zero is the low
   expect zero.bits() == 0x8000_0000
   expect smallest.bits() == 0x8000_0001 and largest.bits() == 0x7fff_ffff
 }
+
+// The true sum's height above its larger term, in steps, to about ten places.
+fn slow_rise(gap: Int) -> F64 {
+  step = 2.0.ln() / 65_536.0
+  (-F64(gap) * step).exp().log1p() / step
+}
+
+fn rise(gap: Int) -> Int {
+  one.add(from_steps(-gap)).steps() else panic("the sum is at least one")
+}
+
+// These were worked out to 50 digits by Python's decimal module.
+test "the slow sum agrees with an outside reference" {
+  expect slow_rise(1).is_near(65535.5000013221, 1e-9)
+  expect slow_rise(65_536).is_near(38336.1024472617, 1e-9)
+  expect slow_rise(300_001).is_near(3878.8675888387, 1e-9)
+  expect slow_rise(1_179_648).is_near(0.3606730723, 1e-9)
+}
+
+// Beyond 19 doublings, the true rise is under 0.19 of a step and the next test shows that ours
+// is 0.
+test "at every gap, a sum is within the stated error, and a smaller term never adds more" {
+  var worst = 0.0, previous = rise(0), rises_again = false
+  for gap in 0..=19 * steps_per_doubling {
+    got = rise(gap)
+    worst = max(worst, (F64(got) - slow_rise(gap)).abs())
+    if got > previous { rises_again = true }
+    previous = got
+  }
+
+  expect worst <= 0.625 and add_error_steps == 0.625
+  expect not rises_again
+}
+
+test "a far smaller term changes nothing" {
+  expect largest.add(smallest) == largest and one.add(smallest) == one
+}
+
+test "adding a number to itself doubles it exactly" (x: LogNum) { expect x.add(x) == x.mul(two) }
+
+test "a sum stops at the top of the range" {
+  expect largest.add(largest) == largest
+  expect from_steps(max_steps - 1).add(from_steps(max_steps - 9)) == largest
+}
+
+// Zero's bits are just one step below these, so it mustn't be treated as a neighbor.
+test "adding zero changes nothing, even at the bottom of the range" {
+  x = each(zero, smallest, smallest.mul(two), one, largest)
+  expect x.add(zero) == x and zero.add(x) == x
+}

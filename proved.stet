@@ -27,3 +27,16 @@ pub fn dividing_undoes_multiplying(a: LogNum, b: LogNum) -> Bool {
 
   a.mul(b).div(b) == a
 }
+
+pub proof fn zero_adds_nothing(a: LogNum) { claim a.add(zero) == a and zero.add(a) == a }
+
+pub proof fn terms_can_be_swapped(a: LogNum, b: LogNum) { claim a.add(b) == b.add(a) }
+
+pub proof fn a_sum_is_between_its_larger_term_and_double_that(a: LogNum, b: LogNum) {
+  claim max(a, b) <= a.add(b) <= max(a, b).mul(lognum.from_steps(65_536))
+}
+
+// The tests try every narrower gap.
+pub proof fn a_far_smaller_term_adds_nothing(a: LogNum, b: LogNum) {
+  claim if a.steps() is some(x) and b.steps() is some(y) and x - y >= 18 * 65_536 { a.add(b) == a }
+}
