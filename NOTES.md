@@ -11,3 +11,8 @@
 4. Adding zero changes nothing, and multiplying by zero gives zero.
 5. Working on a whole slice gives the same bits as working on one number at a time.
 6. A date's likelihood counts every way that rings could be missing, and counts each way once.
+
+## Other rules that a user would notice
+- Converting refuses a negative number, NaN and infinity. A finite logarithm beyond the range saturates, and a logarithm of minus infinity is zero.
+- A number prints with five significant digits and an exponent, as in `5.0000e-1`, and zero prints as `0`.
+- `bits` gives the logarithm in two's complement, with zero as 0x80000000. Users may save those, so they mustn't change.

@@ -10,6 +10,8 @@ must only panic explicitly
 
 import ./gaussian
 
+part convert
+
 pub const steps_per_doubling = 1 << 16
 pub const max_steps = (1 << 31) - 1
 

@@ -1,0 +1,56 @@
+test "a float is stored to within half a step" (bits: u64) {
+  x = F64.from_bits(bits).abs()
+  if x.is_finite() and x > 0.0 {
+    expect (from_f64(x).ln() - x.ln()).abs() <= 0.500_001 * 2.0.ln() / 65_536.0
+  }
+}
+
+test "powers of two are stored exactly, down to the least subnormal" {
+  for n in -1074..=1023 { expect from_f64(1.0.ldexp(n)).steps() == n * 65_536 }
+}
+
+test "every number comes back from its logarithm, and from its float if it has one" (bits: u32) {
+  x = from_bits(bits)
+  expect from_log2(x.log2()) == x and from_ln(x.ln()) == x
+  if x.to_f64() is some(float) { expect from_f64(float) == x }
+}
+
+test "zero converts both ways" {
+  expect from_f64(0.0) == zero and from_f64(-0.0) == zero
+  expect from_ln(-F64.infinity()) == zero and from_log2(-F64.infinity()) == zero
+  expect zero.to_f64() == 0.0 and zero.ln() == -F64.infinity()
+}
+
+test "what isn't a non-negative number is refused" {
+  expect from_f64(-1e-300) fails :negative
+  expect from_f64(-F64.infinity()) fails :negative
+  expect from_f64(F64.infinity()) fails :infinite
+  expect from_ln(F64.infinity()) fails :infinite
+  expect from_f64(F64.nan()) fails :not_a_number
+  expect from_log2(F64.nan()) fails :not_a_number
+}
+
+test "a logarithm beyond the range saturates" {
+  far = each(32_768.0, 1e30, F64.max_value())
+  expect from_log2(far) == largest and from_log2(-far) == smallest
+  expect from_ln(far) == largest and from_ln(-far) == smallest
+}
+
+test "a number that a float can't hold doesn't become zero or infinity" {
+  expect from_log2(-1022.0).to_f64() == F64.smallest_normal()
+  expect from_steps(-1022 * 65_536 - 1).to_f64() is none and smallest.to_f64() is none
+  expect from_steps(1024 * 65_536 - 1).to_f64() is not none
+  expect from_log2(1024.0).to_f64() is none and largest.to_f64() is none
+}
+
+test "numbers print with five digits" {
+  expect "{zero} {one} {from_f64(0.5)} {from_f64(1234.5)}" == "0 1.0000e0 5.0000e-1 1.2345e3"
+  expect "{from_log2(-10_000.0)}" == "5.0124e-3011"
+  expect "{smallest} {largest}" == "7.0649e-9865 1.4154e9864"
+}
+
+// A tenth is stored as 0.09999987, whose digits round up to 10.0000.
+test "printing carries into the exponent" {
+  expect from_f64(0.1).steps() == -217_706
+  expect "{from_steps(-217_706)} {from_steps(-217_707)}" == "1.0000e-1 9.9999e-2"
+}
