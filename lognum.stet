@@ -8,9 +8,10 @@ pub module
 
 must only panic explicitly
 
+import cpu/simd
 import ./gaussian
 
-part convert
+part convert, slices
 
 pub const steps_per_doubling = 1 << 16
 pub const max_steps = (1 << 31) - 1
