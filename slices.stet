@@ -27,3 +27,76 @@ pub simd fn add_scaled(edit totals: [LogNum], terms: [LogNum], factor: LogNum) {
   simd.enable_gathers()
   for i in 0..totals.size { totals[i] = totals[i].add(terms[i].mul(factor)) }
 }
+
+// Returns the exact product, or the nearer end of the range if it's beyond that. Only the whole
+// product has to be in range, so the order of the factors doesn't matter.
+pub simd fn product(factors: [LogNum]) -> LogNum {
+  claim if factors.has(zero) {
+    result == zero
+  } else {
+    result.steps() is some(steps) and steps == saturated(factors.sum(factor => Int(factor.log)))
+  }
+
+  var total: i128 = 0, at: Size = 0
+  while at < factors.size {
+    decreases factors.size - at
+
+    // A block's logarithms can't overflow an Int, which fits in a vector's lane.
+    end = min(at + (1 << 16), factors.size)
+    var block_total = 0, lowest = i32(0)
+    for i in at..end {
+      block_total += factors[i].log
+      lowest = min(lowest, factors[i].log)
+    }
+
+    if lowest == zero_log { return zero }
+    total += block_total
+    at = end
+  }
+
+  from_steps(Int(max(min(total, max_steps), -max_steps)))
+}
+
+// Returns the sum to within `sum_error_steps(terms.size)`, or `largest` if it's beyond the range.
+//
+// Use this and not a running total, whose error grows with every term, and which stops growing once
+// it's about 190,000 times the next term. Here terms are added in pairs, and then those sums in
+// pairs, so no term goes through more than log2(terms.size) additions, rounded up.
+pub fn sum(terms: [LogNum]) -> LogNum {
+  decreases terms.size
+
+  if terms.size <= 2 * scratch_size { return sum_block(terms) }
+  half = terms.size / 2
+  sum(terms[..half]).add(sum(terms[half..]))
+}
+
+// How far `sum` can be from the true sum of this many terms, in steps.
+pub fn sum_error_steps(count: Size) -> F64 { add_error_steps * F64(max(count - 1, 0).bit_width()) }
+
+const scratch_size = 512
+
+// Each pass adds the second half of the terms to the first. If their count is odd, the middle one
+// waits for the next pass.
+simd fn sum_block(terms: [LogNum]) -> LogNum {
+  require terms.size <= 2 * scratch_size
+
+  simd.enable_gathers()
+  var sums = [zero; scratch_size], count = terms.size.ceil_div(2)
+  sums[..count].copy_from(terms[..count])
+  add_to(edit sums[..terms.size - count], terms[count..])
+  while count > 1 {
+    decreases count
+
+    kept = count.ceil_div(2)
+    add_to(edit sums[..kept][..count - kept], sums[kept..count])
+    count = kept
+  }
+
+  sums[0]
+}
+
+inline fn add_to(edit totals: [LogNum], terms: [LogNum]) {
+  require terms.size == totals.size
+
+  for i in 0..totals.size { totals[i] = totals[i].add(terms[i]) }
+}

@@ -1,3 +1,4 @@
+import math
 import random
 
 // Returns numbers that are close enough for their sums to use the table, mixed with zeros and with
@@ -26,4 +27,67 @@ test "slices give the same bits as one number at a time" (seed: u32, count: u8, 
 
   add_scaled(edit out, b, factor)
   expect out == List.filled_by(count, i => a[i].add(b[i]).add(b[i].mul(factor)))
+}
+
+test "a product is exact even if a part of it is out of range" {
+  expect product([]) == one
+  expect product([smallest, smallest, from_steps(7), largest, largest]).steps() == 7
+  expect product([smallest, smallest]) == smallest and product([largest, largest]) == largest
+  expect product([largest, zero, largest]) == zero
+}
+
+test "a product of several blocks counts every factor" {
+  var factors = List.filled(200_000, from_steps(-10_000))
+  expect product(factors).steps() == -2_000_000_000
+  factors[199_999] = zero
+  expect product(factors) == zero
+}
+
+// Returns the true sum's logarithm in steps, by scaling the terms into an F64's range.
+fn slow_sum(terms: [LogNum]) -> F64? {
+  logs = terms.filter_map(term => term.steps())
+  top = try logs.max()
+  scaled = math.exact_sum(logs.map(log => (F64(log - top) / 65_536.0).exp2()))
+  min(F64(top) + scaled.log2() * 65_536.0, F64(max_steps))
+}
+
+fn is_sum_within_error(terms: [LogNum]) -> Bool {
+  expected = slow_sum(terms) else return sum(terms) == zero
+  sum(terms).steps() is some(got) and (F64(got) - expected).abs() <= sum_error_steps(terms.size)
+}
+
+test "the stated error grows with the logarithm of the count" {
+  counts: List<Size> = [0, 1, 2, 3, 1024, 1025, 1_000_000]
+  expect counts.map(count => sum_error_steps(count)) == [0.0, 0.0, 0.625, 1.25, 6.25, 6.875, 12.5]
+}
+
+test "a sum of any numbers is within the stated error" (terms: List<LogNum>) {
+  expect is_sum_within_error(terms)
+}
+
+test "a sum of many close numbers is within the stated error" (seed: u32, count: u16, spread: u8) {
+  var rng = random.new(seed)
+  top = rng.between(-2_000_000_000, max_steps)
+  terms = List.filled_by(count % 5000, _ => from_steps(top - rng.below(1 + 8000 * Int(spread))))
+  expect is_sum_within_error(terms)
+}
+
+test "a sum counts each term once, wherever it is" {
+  count = each(1, 2, 3, 7, 33, 1023, 1024, 1025, 2051)
+  var terms = List.filled(count, zero)
+  expect sum(terms) == zero
+  for i in 0..count {
+    terms[i] = smallest
+    expect sum(terms) == smallest
+    terms[i] = zero
+  }
+}
+
+test "a million small terms aren't lost, as they are from a running total" {
+  terms = List.filled(1 << 20, one)
+  expect sum(terms).log2() == 20.0
+
+  var running = zero
+  for term in terms { running = running.add(term) }
+  expect running.log2() < 18.0
 }
