@@ -1,0 +1,92 @@
+import random
+
+// A year's addition is off by up to 0.625 of a step, and its stored chance by up to 0.5.
+fn is_within_error(got: LogNum, expected_ln: F64, years: Int) -> Bool {
+  if expected_ln == -F64.infinity() { return got == lognum.zero }
+  got.ln().is_near(expected_ln, F64(years) * 1.125 * 2.0.ln() / 65_536.0)
+}
+
+// Tries every set of years that the rings could have grown in, as the bits of a number.
+fn enumerated(master: [Class], rings: [Class]) -> List<F64> {
+  var by_year = List.filled(master.size, 0.0)
+  for years in 1..1 << master.size {
+    if years.count_ones() != rings.size { continue }
+    last = years.bit_width() - 1
+    var chance = 1.0, ring = 0
+    for year in years.trailing_zeros()..=last {
+      if ((years >> year) & 1) == 1 {
+        chance *= growth.ring_chance(master[year], rings[ring])
+        ring += 1
+      } else {
+        chance *= growth.missing_chance(master[year])
+      }
+    }
+
+    by_year[last] += chance
+  }
+
+  by_year
+}
+
+type ShortMaster = List<Class> where it.size <= 10
+type ShortSample = List<Class> where 1 <= it.size <= 6
+
+test "each way for rings to be missing is counted once" (master: ShortMaster, rings: ShortSample) {
+  got = likelihoods(master, rings)
+  expect got.size == master.size
+  for year, expected in enumerated(master, rings) {
+    expect is_within_error(got[year], expected.ln(), year + 1)
+  }
+}
+
+// Works a ring at a time, where the real one works a year at a time, and in F64 logarithms.
+fn slow_ln_likelihoods(master: [Class], rings: [Class]) -> List<F64> {
+  missing = master.map(climate => growth.missing_chance(climate).ln())
+  var ending_in = List<F64>()
+  for i, width in rings {
+    by_climate = List.filled_by(32, climate => growth.ring_chance(climate, width).ln())
+    var next = List<F64>(), waiting = if i == 0 { 0.0 } else { -F64.infinity() }
+    for year, climate in master {
+      next.push(waiting + by_climate[climate])
+      if i > 0 { waiting = ln_sum(waiting + missing[year], ending_in[year]) }
+    }
+
+    ending_in = next
+  }
+
+  ending_in
+}
+
+fn ln_sum(a: F64, b: F64) -> F64 {
+  if a == -F64.infinity() { b } else { max(a, b) + (-(a - b).abs()).exp().log1p() }
+}
+
+test "a thousand-ring sample gets the slow version's likelihoods, and its true date" {
+  set_time_limit(120s)
+  var rng = random.new(7)
+  master = growth.make_master(edit rng, 3000)
+  sample = growth.make_sample(edit rng, master, 1000)
+  got = likelihoods(master, sample.rings)
+  for year, expected in slow_ln_likelihoods(master, sample.rings) {
+    expect is_within_error(got[year], expected, year + 1)
+  }
+
+  best = rank(got, 1)[0]
+  expect sample.missing_count > 0 and best.last_year == sample.last_year
+  expect best.likelihood.to_f64() is none
+}
+
+test "dates are ranked likeliest first, with ties in order, and without impossible years" {
+  by_year = [0.0, 0.125, 0.25, 0.0, 0.125].map(chance => stored(chance))
+  expect rank(by_year, 9).map(date => (date.last_year, date.probability.log2()))
+    == [(2, -1.0), (1, -2.0), (4, -2.0)]
+  expect rank(by_year, 1).size == 1
+  expect rank([], 3).is_empty() and rank([lognum.zero], 3).is_empty()
+}
+
+test "a sample whose likelihood is beyond the range gets no date" {
+  // The widest ring in the worst climate has a chance of about 2^-47.
+  got = likelihoods(List<Class>.filled(810, 0), List<Class>.filled(800, 31))
+  expect got[809] != lognum.zero
+  expect rank(got, 3).is_empty()
+}
