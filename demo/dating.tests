@@ -90,3 +90,21 @@ test "a sample whose likelihood is beyond the range gets no date" {
   expect got[809] != lognum.zero
   expect rank(got, 3).is_empty()
 }
+
+// Short samples are often misdated, which shows whether the stated confidence can be trusted.
+test "the first date is right about as often as its probability says" {
+  set_time_limit(120s)
+  var rng = random.new(3), right = 0, expected = 0.0, variance = 0.0
+  for _ in 0..400 {
+    master = growth.make_master(edit rng, 200)
+    sample = growth.make_sample(edit rng, master, 15)
+    best = rank(likelihoods(master, sample.rings), 1)[0]
+    chance = best.probability.to_f64() else panic("the best of 200 has at least 1/200")
+    right += Int(best.last_year == sample.last_year)
+    expected += chance
+    variance += chance * (1.0 - chance)
+  }
+
+  expect 100 < right < 300
+  expect F64(right).is_near(expected, 3.0 * variance.sqrt())
+}
