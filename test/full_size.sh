@@ -1,0 +1,19 @@
+#!/bin/sh
+# Runs the built demo and benchmark at full size, which is 300 million operations or more each.
+set -e
+dir=$(mktemp -d)
+trap 'rm -r "$dir"' EXIT
+
+stet build demo/main.stet -o "$dir/timber"
+timeout 20 "$dir/timber" > "$dir/dates"
+grep -Fx '     1        4       4398  1.7538e-1128  4398 (98.70%)  4399 (1.29%)   4400 (1e-4)' "$dir/dates"
+grep -Fx 'The true year came first for 19 of 20 timbers.' "$dir/dates"
+
+# A likelihood that saturates is refused, and doesn't turn into a wrong date.
+code=0
+"$dir/timber" --rings 9000 --years 10000 --samples 1 2> "$dir/log" || code=$?
+test "$code" = 1
+grep -F 'beyond the range' "$dir/log"
+
+stet build bench/main.stet -o "$dir/bench"
+timeout 60 "$dir/bench"
