@@ -16,3 +16,5 @@
 - Converting refuses a negative number, NaN and infinity. A finite logarithm beyond the range saturates, and a logarithm of minus infinity is zero.
 - A number prints with five significant digits and an exponent, as in `5.0000e-1`, and zero prints as `0`.
 - `bits` gives the logarithm in two's complement, with zero as 0x80000000. Users may save those, so they mustn't change.
+- In the demo, a timber must lie wholly within the master, and every year for its last ring is equally likely beforehand. Dates that tie are listed earliest first.
+- The demo exits with 1 if the master is too short for a timber, or if a timber's likelihood is too near the bottom of the range to trust, which takes about 8,700 rings.
