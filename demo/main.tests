@@ -2,7 +2,7 @@ import system { FakeEnv, FakeLog, FakeStdout }
 
 // Returns the exit code and what was printed. The arguments aren't damaged, because an extra digit
 // just asks for a run that's too long for a test.
-fn run_with(line: Str) -> (u8, Text) {
+fn run_with(line: Text) -> (u8, Text) {
   var stdout = FakeStdout.new()
   env = FakeEnv { arguments: line.words().map(word => Text(word)), trusts_arguments: true }
   code = with Console = edit stdout, Log = FakeLog.new(), Env = env { main() }
