@@ -1,3 +1,5 @@
+import ./plain
+
 test "a float is stored to within half a step" (bits: u64) {
   x = F64.from_bits(bits).abs()
   if x.is_finite() and x > 0.0 {
@@ -53,4 +55,9 @@ test "numbers print with five digits" {
 test "printing carries into the exponent" {
   expect from_f64(0.1).steps() == -217_706
   expect "{from_steps(-217_706)} {from_steps(-217_707)}" == "1.0000e-1 9.9999e-2"
+}
+
+test "a float converts to the plain version's bits" (bits: u64) {
+  x = F64.from_bits(bits).abs()
+  if x.is_finite() { expect from_f64(x) == plain.from_f64(x) }
 }

@@ -1,3 +1,5 @@
+import ./plain
+
 const half = from_steps(-65_536)
 const two = from_steps(65_536)
 
@@ -84,4 +86,35 @@ test "a sum stops at the top of the range" {
 test "adding zero changes nothing, even at the bottom of the range" {
   x = each(zero, smallest, smallest.mul(two), one, largest)
   expect x.add(zero) == x and zero.add(x) == x
+}
+
+test "products and sums have the plain version's bits" (a: LogNum, b: LogNum) {
+  expect a.mul(b) == plain.mul(a, b) and a.add(b) == plain.add(a, b)
+}
+
+test "at every gap, and in either order, a sum has the plain version's bits" {
+  set_time_limit(120s)
+  var differences = 0
+  for gap in 0..=19 * steps_per_doubling {
+    (high, low) = (from_steps(1000), from_steps(1000 - gap))
+    expected = plain.add(high, low)
+    differences += Int(high.add(low) != expected or low.add(high) != expected)
+  }
+
+  expect differences == 0
+}
+
+test "near the ends of the range, products and sums have the plain version's bits" {
+  var numbers: List<LogNum> = [zero]
+  for distance in [0, 1, 2, 65_535, 65_536, 65_537, 1_179_647, 1_179_648, 1_179_649, 1_245_184] {
+    for steps in [distance, max_steps - distance, max_steps - 2 * distance] {
+      numbers.extend([from_steps(steps), from_steps(-steps)])
+    }
+  }
+
+  for a in numbers {
+    for b in numbers {
+      expect a.mul(b) == plain.mul(a, b) and a.add(b) == plain.add(a, b)
+    }
+  }
 }

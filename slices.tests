@@ -1,5 +1,6 @@
 import math
 import random
+import ./plain
 
 // Returns numbers that are close enough for their sums to use the table, mixed with zeros and with
 // numbers from the ends of the range.
@@ -90,4 +91,15 @@ test "a million small terms aren't lost, as they are from a running total" {
   var running = zero
   for term in terms { running = running.add(term) }
   expect running.log2() < 18.0
+}
+
+test "a sum has the plain version's bits" (seed: u32, count: u16, is_mixed: Bool) {
+  var rng = random.new(seed)
+  terms = if is_mixed {
+    mixed_numbers(edit rng, count % 40)
+  } else {
+    List.filled_by(count % 2500, _ => from_steps(-rng.below(1_500_000)))
+  }
+
+  expect sum(terms) == plain.sum(terms)
 }

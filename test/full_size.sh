@@ -17,3 +17,12 @@ grep -F 'beyond the range' "$dir/log"
 
 stet build bench/main.stet -o "$dir/bench"
 timeout 60 "$dir/bench"
+
+# These checksums, and the season's dates, are from the plain version of the package.
+stet build bench/caller.stet -o "$dir/caller"
+timeout 60 "$dir/caller" > "$dir/times"
+grep -F 'checksum 3995993453: converting' "$dir/times"
+grep -F 'checksum 47939: one number' "$dir/times"
+
+timeout 60 "$dir/timber" --years 8000 --samples 400 > "$dir/season"
+test "$(cksum < "$dir/season")" = '3887282275 34468'

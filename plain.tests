@@ -1,0 +1,49 @@
+// The package's arithmetic, written plainly. The tuned code has to give these bits.
+//
+// Nothing here uses the package's tables, so a slip in one of those shows up as a difference.
+
+import ./lognum { InvalidNumber, LogNum, from_steps, max_steps, zero }
+
+fn saturated(steps: Int) -> LogNum { from_steps(steps.clamp(-max_steps, max_steps)) }
+
+pub fn mul(a: LogNum, b: LogNum) -> LogNum {
+  if a.steps() is some(x) and b.steps() is some(y) { saturated(x + y) } else { zero }
+}
+
+pub fn add(a: LogNum, b: LogNum) -> LogNum {
+  x = a.steps() else return b
+  y = b.steps() else return a
+  saturated(max(x, y) + correction((x - y).abs()))
+}
+
+// The curve's height at every 512th step, in sixteenths of a step.
+const heights: List<Int> = List.filled_by(18 * 128 + 1, i => {
+  ((1.0 + (F64(i) / -128.0).exp2()).log2() * 1_048_576.0).round().to_int_clamped()
+})
+
+fn correction(gap: Int) -> Int {
+  if gap >= 18 * 65_536 { return 0 }
+  past = gap % 512
+  (heights[gap / 512] * (512 - past) + heights[gap / 512 + 1] * past + 4096) / 8192
+}
+
+pub fn from_f64(x: F64) -> LogNum fails InvalidNumber {
+  if x < 0.0 { fail :negative }
+  if x.is_nan() { fail :not_a_number }
+  if x == F64.infinity() { fail :infinite }
+  if x == 0.0 { zero } else { saturated((x.log2() * 65_536.0).round().to_int_clamped()) }
+}
+
+// Splits the terms in halves down to 1,024, and then folds each part in half until one is left.
+pub fn sum(terms: [LogNum]) -> LogNum {
+  if terms.size > 1024 {
+    return add(sum(terms[..terms.size / 2]), sum(terms[terms.size / 2..]))
+  }
+
+  var sums = copy terms
+  while sums.size > 1 {
+    for i, term in sums.split_off(sums.size.ceil_div(2)) { sums[i] = add(sums[i], term) }
+  }
+
+  sums.first() else zero
+}
