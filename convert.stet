@@ -50,7 +50,7 @@ pub fn LogNum.to_f64(self) -> F64? {
 
 // This is exact. Like `ln` and `log10`, it returns minus infinity for zero.
 pub fn LogNum.log2(self) -> F64 {
-  if @is_zero() { -F64.infinity() } else { F64(@log) / F64(steps_per_doubling) }
+  if @is_zero() { -F64.infinity() } else { F64(@log()) / F64(steps_per_doubling) }
 }
 
 pub fn LogNum.ln(self) -> F64 { @log2() * ln_2 }

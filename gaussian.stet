@@ -13,10 +13,14 @@ const segment_width = 1 << width_bits
 
 // At 18 doublings the curve is down to 0.36 of a step, so from there on it rounds to 0.
 const segment_count = 18 * 128
-const last_gap = segment_count * segment_width
+pub const last_gap = segment_count * segment_width
 
 // Heights in the table have this many bits below a whole step.
 const fraction_bits = 4
+
+// Following a segment gives an answer with this many bits below a whole step.
+const spare_bits = width_bits + fraction_bits
+const half_step = 1 << (spare_bits - 1)
 
 // An entry holds the height of its segment's far end, and below that the drop from its near end, so
 // that a vector of additions needs only one gather. The far end is under 65536 steps and the drop
@@ -42,8 +46,8 @@ fn height(segment: Size) -> Int {
   sixteenths.to_int(0, 1 << 20) else panic("the curve lies between 0 and 1")
 }
 
-pub inline fn correction(gap: u32) -> i32 {
-  claim 0 <= result <= 65_536
+pub inline fn correction(gap: u32) -> u32 {
+  claim result <= 65_536
   claim if gap >= last_gap { result == 0 }
 
   at = min(gap, last_gap)
@@ -52,6 +56,53 @@ pub inline fn correction(gap: u32) -> i32 {
   drop = entry & ((1 << drop_bits) - 1)
   to_go = segment_width - (at & (segment_width - 1))
 
-  spare_bits = width_bits + fraction_bits
-  i32(((far << width_bits) + drop * to_go + (1 << (spare_bits - 1))) >> spare_bits)
+  ((far << width_bits) + drop * to_go + half_step) >> spare_bits
+}
+
+// The same segments again, for one sum at a time, where what counts is how soon the answer comes.
+// These tables follow log2(1 + 2^lead) on both sides of 0, so there's no larger term to find first,
+// and nothing in them has to be unpacked. They take 27 KB.
+type Slope = u16 where it <= 1 << spare_bits
+type Intercept = u32 where it <= (65_536 << spare_bits) + half_step
+
+const slopes = make_slopes()
+const intercepts = make_intercepts()
+
+fn make_slopes() -> [Slope; 2 * segment_count] {
+  var made: [Slope; 2 * segment_count] = [0; 2 * segment_count]
+  for i in 0..2 * segment_count {
+    segment = i - segment_count
+    made[i] = Slope.of(level(segment + 1) - level(segment)) else panic("a slope is at most 1")
+  }
+
+  made
+}
+
+// Where each segment would meet a lead of 0, and half a step more so that answers are rounded.
+fn make_intercepts() -> [Intercept; 2 * segment_count] {
+  var made: [Intercept; 2 * segment_count] = [0; 2 * segment_count]
+  for i in 0..2 * segment_count {
+    segment = i - segment_count
+    intercept = ((level(segment) - segment * slopes[i]) << width_bits) + half_step
+    made[i] = Intercept.of(intercept) else panic("the curve bends upward, and is 1 at 0")
+  }
+
+  made
+}
+
+// The two-sided curve's height where a segment starts, in sixteenths of a step.
+fn level(segment: Int) -> Int {
+  require -segment_count <= segment <= segment_count
+
+  height(segment.abs()) + (max(segment, 0) << spare_bits)
+}
+
+// Returns the logarithm of a sum, when its terms' logarithms are `base` and `base + lead`.
+pub inline fn raised(base: u32, lead: Int) -> Int {
+  require -last_gap < lead < last_gap
+  tested claim result == base + max(lead, 0) + correction(u32(lead.abs()))
+
+  // The base goes in before the shift, since that can be done while the product is worked out.
+  i = (lead >> width_bits) + segment_count
+  ((Int(base) << spare_bits) + intercepts[i] + slopes[i] * lead) >> spare_bits
 }

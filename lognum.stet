@@ -8,10 +8,11 @@ pub module
 
 must only panic explicitly
 
+import hint
 import cpu/simd
-import ./gaussian
+import ./gaussian { last_gap }
 
-part convert, slices
+part convert, lanes, slices
 
 pub const steps_per_doubling = 1 << 16
 pub const max_steps = (1 << 31) - 1
@@ -22,20 +23,22 @@ pub const add_error_steps = 0.625
 // The range is the same on both sides of one, so every positive value has an exact reciprocal.
 pub type Steps = Int where -max_steps <= it <= max_steps
 
-// Zero takes the one i32 that the range leaves over. It's the lowest, so numbers compare as their
-// logarithms do.
-const zero_log = -max_steps - 1
-
-pub type LogNum { log: i32 }
+// A number is held as its place on the ladder, with zero at 0, so numbers compare as their places
+// do. Places are unsigned because a signed i32 is widened after each operation, which a chain waits
+// for.
+pub type LogNum { place: u32 }
 
 LogNum is Ordered
 
-pub const zero: LogNum = LogNum { log: zero_log }
-pub const one: LogNum = LogNum { log: 0 }
+const one_place = max_steps + 1
+const top_place = one_place + max_steps
+
+pub const zero: LogNum = LogNum { place: 0 }
+pub const one: LogNum = LogNum { place: one_place }
 
 // The ends of the positive range, where results saturate.
-pub const smallest: LogNum = LogNum { log: -max_steps }
-pub const largest: LogNum = LogNum { log: max_steps }
+pub const smallest: LogNum = LogNum { place: 1 }
+pub const largest: LogNum = LogNum { place: top_place }
 
 pub data DivisionByZero {}
 
@@ -47,29 +50,32 @@ DivisionByZero is Shown {
 pub fn from_steps(steps: Steps) -> LogNum {
   claim result.steps() == steps
 
-  LogNum { log: i32(steps) }
+  LogNum { place: u32(one_place + steps) }
 }
 
 // Returns the exact logarithm, in steps, or none for zero.
 pub fn LogNum.steps(self) -> Steps? {
   claim (result is none) == (self == zero)
 
-  if @is_zero() { none } else { Int(@log) }
+  if @is_zero() { none } else { @log() }
 }
+
+// The same, but zero gives one step less than `smallest` does.
+inline fn LogNum.log(self) -> Int { Int(@place) - one_place }
 
 // Returns the number as it's stored, for saving. Every u32 is a number, and `from_bits` reads it.
 pub fn LogNum.bits(self) -> u32 {
   claim from_bits(result) == self
 
-  u32.wrap(@log)
+  @place ^ one_place
 }
 
-pub fn from_bits(bits: u32) -> LogNum { LogNum { log: i32.wrap(bits) } }
+pub fn from_bits(bits: u32) -> LogNum { LogNum { place: bits ^ one_place } }
 
 pub fn LogNum.is_zero(self) -> Bool {
   claim result == (self == zero)
 
-  @log == zero_log
+  @place == 0
 }
 
 // Whether this is `smallest` or `largest`, as every result that left the range is. Later
@@ -77,7 +83,7 @@ pub fn LogNum.is_zero(self) -> Bool {
 pub fn LogNum.is_saturated(self) -> Bool {
   claim result == (self == smallest or self == largest)
 
-  @log == -max_steps or @log == max_steps
+  @place == 1 or @place == top_place
 }
 
 // Returns the exact product, or the nearer end of the range if it's beyond that.
@@ -88,11 +94,16 @@ pub inline fn LogNum.mul(self, other: LogNum) -> LogNum {
     result == zero
   }
 
-  // Limiting one operand, and not the sum, keeps all of this in 32-bit vector lanes.
-  room_above = max_steps - max(@log, 0)
-  room_below = -max_steps - min(@log, 0)
-  log = @log + max(min(other.log, room_above), room_below)
-  LogNum { log: if min(@log, other.log) == zero_log { zero_log } else { log } }
+  // The rare cases are behind a branch, so a chain of products waits only for the addition.
+  place = Int(@place) + other.log()
+  LogNum {
+    place: if not @is_zero() and not other.is_zero() and 1 <= place <= top_place {
+      u32(place)
+    } else {
+      hint.cold_path()
+      if @is_zero() or other.is_zero() { 0 } else if place < 1 { 1 } else { top_place }
+    },
+  }
 }
 
 // Returns the exact quotient, or the nearer end of the range if it's beyond that.
@@ -107,26 +118,29 @@ pub fn LogNum.div(self, divisor: LogNum) -> LogNum fails DivisionByZero {
   }
 
   if divisor.is_zero() { fail DivisionByZero {} }
-  @mul(LogNum { log: -divisor.log })
+  @mul(from_steps(-divisor.log()))
 }
 
 // Returns the sum to within `add_error_steps`, or `largest` if it's beyond the range.
 pub inline fn LogNum.add(self, other: LogNum) -> LogNum {
   // The correction depends on the gap alone, so a test of every gap covers every pair of numbers.
-  claim if @steps() is some(a) and other.steps() is some(b) {
+  tested claim if @steps() is some(a) and other.steps() is some(b) {
     result.steps() is some(steps)
       and steps == saturated(max(a, b) + gaussian.correction(u32((a - b).abs())))
   } else {
     result == if self == zero { other } else { self }
   }
 
-  high = max(@log, other.log)
-  low = min(@log, other.log)
+  lead = Int(@place) - other.place
+  if lead <= -last_gap or lead >= last_gap { return max(self, other) }
 
-  // The gap can be too wide for an i32, but it always fits a u32.
-  correction = gaussian.correction(u32.wrap(high -% low))
-  rise = if low == zero_log { 0 } else { correction }
-  LogNum { log: min(high, max_steps - rise) + rise }
+  // Only near the ends of the range can one of two close terms be zero, or their sum saturate.
+  if other.place <= last_gap or other.place > top_place - 2 * last_gap {
+    hint.cold_path()
+    return add_in_lanes(self, other)
+  }
+
+  LogNum { place: u32(gaussian.raised(other.place, lead)) }
 }
 
 // The logarithm that's stored for a result whose exact logarithm is `steps`.

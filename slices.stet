@@ -7,7 +7,7 @@ pub simd fn mul_each(edit out: [LogNum], a: [LogNum], b: [LogNum]) {
   require a.size == out.size, b.size == out.size
   claim every i in 0..out.size { out[i] == a[i].mul(b[i]) }
 
-  for i in 0..out.size { out[i] = a[i].mul(b[i]) }
+  for i in 0..out.size { out[i] = mul_in_lanes(a[i], b[i]) }
 }
 
 // Sets out[i] to a[i] + b[i].
@@ -16,7 +16,7 @@ pub simd fn add_each(edit out: [LogNum], a: [LogNum], b: [LogNum]) {
   claim every i in 0..out.size { out[i] == a[i].add(b[i]) }
 
   simd.enable_gathers()
-  for i in 0..out.size { out[i] = a[i].add(b[i]) }
+  for i in 0..out.size { out[i] = add_in_lanes(a[i], b[i]) }
 }
 
 // Adds terms[i] × factor to totals[i], which is the inner loop of a hidden Markov model.
@@ -25,7 +25,9 @@ pub simd fn add_scaled(edit totals: [LogNum], terms: [LogNum], factor: LogNum) {
   claim every i in 0..totals.size { totals[i] == (old totals)[i].add(terms[i].mul(factor)) }
 
   simd.enable_gathers()
-  for i in 0..totals.size { totals[i] = totals[i].add(terms[i].mul(factor)) }
+  for i in 0..totals.size {
+    totals[i] = add_in_lanes(totals[i], mul_in_lanes(terms[i], factor))
+  }
 }
 
 // Returns the exact product, or the nearer end of the range if it's beyond that. Only the whole
@@ -34,7 +36,7 @@ pub simd fn product(factors: [LogNum]) -> LogNum {
   claim if factors.has(zero) {
     result == zero
   } else {
-    result.steps() is some(steps) and steps == saturated(factors.sum(factor => Int(factor.log)))
+    result.steps() is some(steps) and steps == saturated(factors.sum(factor => factor.log()))
   }
 
   var total: i128 = 0, at: Size = 0
@@ -43,13 +45,13 @@ pub simd fn product(factors: [LogNum]) -> LogNum {
 
     // A block's logarithms can't overflow an Int, which fits in a vector's lane.
     end = min(at + (1 << 16), factors.size)
-    var block_total = 0, lowest = i32(0)
+    var block_total = 0, lowest = u32(top_place)
     for i in at..end {
-      block_total += factors[i].log
-      lowest = min(lowest, factors[i].log)
+      block_total += factors[i].log()
+      lowest = min(lowest, factors[i].place)
     }
 
-    if lowest == zero_log { return zero }
+    if lowest == 0 { return zero }
     total += block_total
     at = end
   }
@@ -98,5 +100,5 @@ simd fn sum_block(terms: [LogNum]) -> LogNum {
 inline fn add_to(edit totals: [LogNum], terms: [LogNum]) {
   require terms.size == totals.size
 
-  for i in 0..totals.size { totals[i] = totals[i].add(terms[i]) }
+  for i in 0..totals.size { totals[i] = add_in_lanes(totals[i], terms[i]) }
 }
