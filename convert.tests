@@ -61,3 +61,23 @@ test "a float converts to the plain version's bits" (bits: u64) {
   x = F64.from_bits(bits).abs()
   if x.is_finite() { expect from_f64(x) == plain.from_f64(x) }
 }
+
+// An estimate could only round the wrong way near a tie, and this tries every tie in a doubling.
+test "floats on both sides of each tie convert to the plain version's bits" {
+  set_time_limit(120s)
+  exponent = each(-1022, -1, 0, 1023)
+  var differences = 0
+  for steps in 0..steps_per_doubling {
+    for distance in [-0.004, -0.000_2, -1e-9, 0.0, 1e-9, 0.000_2, 0.002, 0.003, 0.004] {
+      x = ((F64(steps) + 0.5 + distance) / 65_536.0).exp2().ldexp(exponent)
+      differences += Int(from_f64(x) != plain.from_f64(x))
+    }
+  }
+
+  expect differences == 0
+}
+
+test "the table settles nearly every float by itself" {
+  floats = List.filled_by(10_000, i => F64(i + 1) / 10_007.0)
+  expect floats.count(x => quick_log.steps(x) is none) < 60
+}

@@ -11,6 +11,7 @@ must only panic explicitly
 import hint
 import cpu/simd
 import ./gaussian { last_gap }
+import ./quick_log
 
 part convert, lanes, slices
 
