@@ -6,6 +6,18 @@ import ./growth { Class }
 // `probability` is this year's share of all the years' likelihoods.
 pub data Date { last_year: Size, likelihood: LogNum, probability: LogNum }
 
+// The model's chances, by climate and then by width.
+const ring_chances: List<List<LogNum>> = for_each_class(climate => {
+  for_each_class(width => stored(growth.ring_chance(climate, width)))
+})
+
+const missing_chances: List<LogNum> =
+  for_each_class(climate => stored(growth.missing_chance(climate)))
+
+fn for_each_class<T: Owned>(make: fn(Class) -> T) -> List<T> {
+  List.filled_by(growth.class_count, i => make(u8(i)))
+}
+
 // Returns, for each year of the master, the chance that a tree makes a ring in that year and that
 // its rings up to there are the sample's. That's a sum over every way that rings could be missing,
 // with no limit on how many. The whole sample has to lie within the master.
@@ -16,9 +28,7 @@ pub fn likelihoods(master: [Class], rings: [Class]) -> List<LogNum> {
 
   // Laying each climate's chances out in the sample's order makes a year's work two slice calls.
   count = rings.size
-  ring_chances = List.filled_by(growth.class_count, climate => {
-    rings.map(width => stored(growth.ring_chance(climate, width)))
-  })
+  in_order = ring_chances.map(by_width => rings.map(width => by_width[width]))
 
   // matched[i] is the chance that the tree's latest i rings are the sample's first i. A sample can
   // start in any year, so matched[0] is always one.
@@ -28,12 +38,11 @@ pub fn likelihoods(master: [Class], rings: [Class]) -> List<LogNum> {
 
   for climate in master {
     // Either the tree made the sample's next ring this year,
-    lognum.mul_each(edit next[1..], matched[..count], ring_chances[climate])
+    lognum.mul_each(edit next[1..], matched[..count], in_order[climate])
     by_year.push(next[count])
 
     // or it made none.
-    missing = stored(growth.missing_chance(climate))
-    lognum.add_scaled(edit next[1..count], matched[1..count], missing)
+    lognum.add_scaled(edit next[1..count], matched[1..count], missing_chances[climate])
     swap(edit matched, edit next)
   }
 
@@ -55,11 +64,15 @@ pub fn rank(by_year: [LogNum], count: Size) -> List<Date> {
   var dates = List<Date>()
   for last_year, likelihood in by_year {
     if likelihood < least_reliable { continue }
+    if dates.size == count and not (dates.last() is some(last) and last.likelihood < likelihood) {
+      continue
+    }
+
     probability = likelihood.div(total) catch _ { panic("the total includes this likelihood") }
-    dates.push(Date { last_year, likelihood, probability })
+    at = dates.partition_point(date => date.likelihood >= likelihood)
+    dates.insert(at, Date { last_year, likelihood, probability })
+    dates.truncate(count)
   }
 
-  dates.sort_with((a, b) => a.likelihood > b.likelihood)
-  dates.truncate(count)
   dates
 }

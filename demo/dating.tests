@@ -44,7 +44,7 @@ fn slow_ln_likelihoods(master: [Class], rings: [Class]) -> List<F64> {
   missing = master.map(climate => growth.missing_chance(climate).ln())
   var ending_in = List<F64>()
   for i, width in rings {
-    by_climate = List.filled_by(32, climate => growth.ring_chance(climate, width).ln())
+    by_climate = List.filled_by(32, climate => growth.ring_chance(u8(climate), width).ln())
     var next = List<F64>(), waiting = if i == 0 { 0.0 } else { -F64.infinity() }
     for year, climate in master {
       next.push(waiting + by_climate[climate])
@@ -82,6 +82,14 @@ test "dates are ranked likeliest first, with ties in order, and without impossib
     == [(2, -1.0), (1, -2.0), (4, -2.0)]
   expect rank(by_year, 1).size == 1
   expect rank([], 3).is_empty() and rank([lognum.zero], 3).is_empty()
+}
+
+test "the ranked dates are the first of all the dates in order" (logs: List<i8>, count: u8) {
+  by_year = logs.map(log => if log % 5 == 0 { lognum.zero } else { lognum.from_steps(log / 8) })
+  var years =
+    List.filled_by(by_year.size, year => year).filter(year => by_year[year] != lognum.zero)
+  years.sort_with((a, b) => by_year[a] > by_year[b])
+  expect rank(by_year, count % 8).map(date => date.last_year) == years.first_items(count % 8)
 }
 
 test "a sample whose likelihood is beyond the range gets no date" {

@@ -11,7 +11,7 @@ import random
 pub const class_count = 32
 const class_width = 0.25
 
-pub type Class = Int where 0 <= it < class_count
+pub type Class = u8 where it < class_count
 
 // How much of one year's climate carries over to the next.
 const persistence = 0.3
@@ -28,6 +28,8 @@ pub data MasterTooShort {}
 // The chance that a tree makes no ring. It's 1 in 500 in an average year, and 1 in 25 when the
 // climate is two standard deviations below that.
 pub fn missing_chance(climate: Class) -> F64 { 1.0 / (1.0 + (6.2 + 1.5 * middle(climate)).exp()) }
+
+const missing_chances: List<F64> = List.filled_by(class_count, i => missing_chance(u8(i)))
 
 // The chance that a tree makes a ring of this width. With `missing_chance`, these add up to 1.
 pub fn ring_chance(climate: Class, width: Class) -> F64 {
@@ -51,21 +53,38 @@ pub fn make_master(edit rng: random.Rng, years: Size) -> List<Class> {
 pub fn make_sample(edit rng: random.Rng, master: [Class], ring_count: Size) -> Sample {
   require ring_count >= 1
 
-  // Deciding first which years have rings shows which starts leave room for the whole sample.
-  var ring_years = List<Size>()
+  // Deciding first which years have no ring shows which starts leave room for the whole sample.
+  var missing_years = List<Size>()
   for year, climate in master {
-    if not rng.chance(missing_chance(climate)) { ring_years.push(year) }
+    if rng.chance(missing_chances[climate]) { missing_years.push(year) }
   }
 
-  if ring_years.size < ring_count { fail MasterTooShort {} }
-  first = rng.between(0, ring_years.size - ring_count)
-  years = ring_years[first..first + ring_count]
-  last_year = years[ring_count - 1]
-  Sample {
-    rings: years.map(year => class_of(follow(edit rng, middle(master[year]), correlation))),
-    last_year,
-    missing_count: last_year - years[0] + 1 - ring_count,
+  tree_rings = master.size - missing_years.size
+  if tree_rings < ring_count { fail MasterTooShort {} }
+  first = rng.between(0, tree_rings - ring_count)
+  first_year = year_of_ring(first, missing_years)
+  last_year = year_of_ring(first + ring_count - 1, missing_years)
+
+  var rings = List<Class>(), passed = first_year - first
+  for year in first_year..=last_year {
+    if missing_years.get(passed) == year {
+      passed += 1
+    } else {
+      rings.push(class_of(follow(edit rng, middle(master[year]), correlation)))
+    }
   }
+
+  Sample { rings, last_year, missing_count: last_year - first_year + 1 - ring_count }
+}
+
+// Counts rings from 0, in a tree that grew for all of the master's years.
+fn year_of_ring(ring: Size, missing_years: [Size]) -> Size {
+  var year = ring
+  for missing in missing_years {
+    if missing <= year { year += 1 }
+  }
+
+  year
 }
 
 // Returns a value that partly follows `signal`, with enough noise to keep its deviation at 1.
@@ -75,10 +94,10 @@ fn follow(edit rng: random.Rng, signal: F64, weight: F64) -> F64 {
 
 fn noise_deviation(weight: F64) -> F64 { (1.0 - weight * weight).sqrt() }
 
-fn middle(class: Class) -> F64 { (F64(class - class_count / 2) + 0.5) * class_width }
+fn middle(class: Class) -> F64 { (F64(Int(class) - class_count / 2) + 0.5) * class_width }
 
 fn class_of(value: F64) -> Class {
-  ((value / class_width).floor() + F64(class_count / 2)).to_int_clamped(0, class_count - 1)
+  u8(((value / class_width).floor() + F64(class_count / 2)).to_int_clamped(0, class_count - 1))
 }
 
 // The chance that a standard normal value is between low and high. It's worked out from the nearer
