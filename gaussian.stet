@@ -25,6 +25,7 @@ const half_step = 1 << (spare_bits - 1)
 // An entry holds the height of its segment's far end, and below that the drop from its near end, so
 // that a vector of additions needs only one gather. The far end is under 65536 steps and the drop
 // is under 256, so with their fractions they take 20 bits and 12. The whole table is 9 KB.
+// A height is stored half a step too high, so that answers are rounded.
 const drop_bits = 12
 const entries = make_entries()
 
@@ -33,7 +34,8 @@ fn make_entries() -> [u32; segment_count + 1] {
   var made = [u32(0); segment_count + 1]
   for i in 0..segment_count {
     far = height(i + 1)
-    made[i] = u32.of((far << drop_bits) + height(i) - far) else panic("a height takes 20 bits")
+    entry = ((far + (half_step >> width_bits)) << drop_bits) + height(i) - far
+    made[i] = u32.of(entry) else panic("a height takes 20 bits")
   }
 
   made
@@ -52,11 +54,12 @@ pub inline fn correction(gap: u32) -> u32 {
 
   at = min(gap, last_gap)
   entry = entries[at >> width_bits]
-  far = entry >> drop_bits
-  drop = entry & ((1 << drop_bits) - 1)
-  to_go = segment_width - (at & (segment_width - 1))
+  far = i32(entry >> drop_bits)
+  drop = i32(entry & ((1 << drop_bits) - 1))
 
-  ((far << width_bits) + drop * to_go + half_step) >> spare_bits
+  // Setting the high bits subtracts a segment's width, in the same instruction as the mask.
+  from_far = i32.wrap((at & (segment_width - 1)) | ~u32(segment_width - 1))
+  u32(((far << width_bits) - drop * from_far) >> spare_bits)
 }
 
 // The same segments again, for one sum at a time, where what counts is how soon the answer comes.

@@ -10,10 +10,11 @@ must only panic explicitly
 
 import hint
 import cpu/simd
+import cpu/simd512
 import ./gaussian { last_gap }
 import ./quick_log
 
-part convert, lanes, slices
+part convert, lanes, slices, slide, strips
 
 pub const steps_per_doubling = 1 << 16
 pub const max_steps = (1 << 31) - 1

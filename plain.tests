@@ -47,3 +47,25 @@ pub fn sum(terms: [LogNum]) -> LogNum {
 
   sums.first() else zero
 }
+
+// Works a symbol at a time. states[i] is the likelihood that i + 1 items are used up so far.
+pub fn slide(
+  track: [u8],
+  pattern: [u8],
+  matched: [List<LogNum>],
+  skipped: [LogNum],
+) -> List<LogNum> {
+  var states = List.filled(pattern.size, zero), ends = List<LogNum>()
+  for symbol in track {
+    var before = lognum.one, moved = zero
+    for i, item in pattern {
+      moved = mul(before, matched[symbol][item])
+      before = states[i]
+      states[i] = add(moved, mul(before, skipped[symbol]))
+    }
+
+    ends.push(moved)
+  }
+
+  ends
+}

@@ -26,27 +26,7 @@ fn for_each_class<T: Owned>(make: fn(Class) -> T) -> List<T> {
 pub fn likelihoods(master: [Class], rings: [Class]) -> List<LogNum> {
   require rings.size >= 1
 
-  // Laying each climate's chances out in the sample's order makes a year's work two slice calls.
-  count = rings.size
-  in_order = ring_chances.map(by_width => rings.map(width => by_width[width]))
-
-  // matched[i] is the chance that the tree's latest i rings are the sample's first i. A sample can
-  // start in any year, so matched[0] is always one.
-  var matched = List.filled(count + 1, lognum.zero)
-  matched[0] = lognum.one
-  var next = copy matched, by_year = List<LogNum>()
-
-  for climate in master {
-    // Either the tree made the sample's next ring this year,
-    lognum.mul_each(edit next[1..], matched[..count], in_order[climate])
-    by_year.push(next[count])
-
-    // or it made none.
-    lognum.add_scaled(edit next[1..count], matched[1..count], missing_chances[climate])
-    swap(edit matched, edit next)
-  }
-
-  by_year
+  lognum.slide(master, rings, ring_chances, missing_chances)
 }
 
 fn stored(chance: F64) -> LogNum {

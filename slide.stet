@@ -1,0 +1,47 @@
+// The forward algorithm for a chain of states, which is most of the work in matching sequences.
+
+part of lognum
+
+// Slides a pattern along a track of symbols, and returns the likelihood that it ends at each one.
+// It may start anywhere. From there on, a symbol either matches the pattern's next item, with the
+// chance `matched[symbol][item]`, or is skipped, with the chance `skipped[symbol]`. Every way of
+// skipping is summed over, by two products and a sum for each symbol and item.
+pub fn slide(
+  track: [u8],
+  pattern: [u8],
+  matched: [List<LogNum>],
+  skipped: [LogNum],
+) -> List<LogNum> {
+  require pattern.size >= 1, matched.size == skipped.size
+  require track.all(symbol => symbol < skipped.size)
+  require matched.all(by_item => pattern.all(item => item < by_item.size))
+
+  if pattern.size > track.size { return List.filled(track.size, zero) }
+  slide_in_strips(track, pattern, matched, skipped) else {
+    slide_by_symbols(track, pattern, matched, skipped)
+  }
+}
+
+// This defines the answer, and serves for chances that the strips can't take.
+fn slide_by_symbols(
+  track: [u8],
+  pattern: [u8],
+  matched: [List<LogNum>],
+  skipped: [LogNum],
+) -> List<LogNum> {
+  count = pattern.size
+  in_order = matched.map(by_item => pattern.map(item => by_item[item]))
+
+  // states[i] is the likelihood that the pattern's first i items are used up so far.
+  var states = List.filled(count + 1, zero)
+  states[0] = one
+  var next = copy states, ends = List<LogNum>()
+  for symbol in track {
+    mul_each(edit next[1..], states[..count], in_order[symbol])
+    ends.push(next[count])
+    add_scaled(edit next[1..count], states[1..count], skipped[symbol])
+    swap(edit states, edit next)
+  }
+
+  ends
+}

@@ -1,0 +1,73 @@
+import random
+import ./plain
+
+// Slides a random pattern along a random track, with chances from `low` to `high` doublings, and
+// checks that the strips take it and give the plain version's bits. Returns the likelihoods.
+fn check_slide(seed: u32, length: Size, track_size: Size, low: Int, high: Int) -> List<LogNum> {
+  var rng = random.new(seed)
+  track = List.filled_by(track_size, _ => u8(rng.below(3)))
+  pattern = List.filled_by(length, _ => u8(rng.below(5)))
+  matched = List.filled_by(3, _ => chances(edit rng, 5, low, high))
+  skipped = chances(edit rng, 3, low, high)
+
+  expected = plain.slide(track, pattern, matched, skipped)
+  expect slide(track, pattern, matched, skipped) == expected
+  if length <= track_size {
+    expect slide_in_strips(track, pattern, matched, skipped) == expected
+  }
+
+  expected
+}
+
+fn chances(edit rng: random.Rng, count: Size, low: Int, high: Int) -> List<LogNum> {
+  List.filled_by(count, _ => from_steps(rng.between(low * 65_536, high * 65_536)))
+}
+
+test "a pattern's likelihood sums every way of skipping" {
+  quarter = half.mul(half)
+
+  // Ending at the third symbol, the first item matches the second, or the first and then one skips.
+  ends = slide([0, 0, 0], [0, 1], [[half, quarter]], [one])
+  expect ends == [zero, from_log2(-3.0), quarter]
+  expect slide([0], [0, 1], [[half, quarter]], [one]) == [zero]
+  expect slide([], [0], [[half]], [one]).is_empty()
+}
+
+test "sliding gives the plain version's bits" (seed: u32, length: u8, spare: u8, spread: u8) {
+  _ = check_slide(seed, 1 + length % 70, spare, -(spread % 65), spread % 3)
+}
+
+test "so does a pattern that just fills a row or a strip, or spills over" {
+  set_time_limit(120s)
+  length = each(1, 2, 16, 17, 18, 256, 257, 258, 513, 530)
+  _ = check_slide(1, length, length + each(-1, 0, 1, 200), -12, 0)
+}
+
+test "so do likelihoods that run into either end of the range" {
+  set_time_limit(120s)
+  expect check_slide(2, 560, 900, -64, -56).has(smallest)
+  expect check_slide(3, 560, 900, 56, 64).has(largest)
+  expect check_slide(4, 20, 1200, 60, 64).has(largest)
+  _ = check_slide(each(5, 6, 7), 300, 1500, -64, 64)
+}
+
+// The scaled states move fastest when matches and skips are at opposite limits.
+test "so do the most extreme chances that the strips take" {
+  set_time_limit(120s)
+  (matched, skipped) = (from_steps(each(-reach, reach)), from_steps(each(-reach, reach)))
+  (track, pattern) = (List.filled(900, u8(0)), List.filled(each(40, 520), u8(0)))
+  expect slide_in_strips(track, pattern, [[matched]], [skipped])
+    == plain.slide(track, pattern, [[matched]], [skipped])
+}
+
+test "so do any chances at all" (track: List<Bool>, pattern: List<Bool>, table: [LogNum; 6]) {
+  (symbols, items) = (track.map(bit => u8(bit)), pattern.map(bit => u8(bit)) + [u8(1)])
+  matched = [copy table[..2], copy table[2..4]]
+  expect slide(symbols, items, matched, table[4..])
+    == plain.slide(symbols, items, matched, table[4..])
+}
+
+test "a match or a skip can be impossible" {
+  matched: List<List<LogNum>> = [[one, zero], [zero, one]]
+  expect slide([0, 1, 1, 0, 1], [0, 1], matched, [zero, zero]) == [zero, one, zero, zero, one]
+}
