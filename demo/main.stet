@@ -4,8 +4,8 @@ import cli
 import lognum
 import random
 import unicode
-import ./dating { Date }
-import ./growth { Sample }
+import ./growth
+import ./season { Timber }
 
 type Count = u32 where it >= 1
 
@@ -23,29 +23,24 @@ fn main() -> u8 {
   options = cli.read<Options>("timber") catch e { return cli.report(e) }
   var rng = random.new(options.seed)
   master = growth.make_master(edit rng, options.years)
+  timbers = season.date_timbers(rng, master, options.rings, options.samples) catch problem {
+    match problem {
+      :master_too_short => Log.line(
+        "a tree didn't make {options.rings} rings in {options.years} years, so raise --years"
+      )
+      :beyond_range =>
+        Log.line("the likelihood of {options.rings} rings is beyond the range, so lower --rings")
+    }
+
+    return 1
+  }
 
   var rows: List<List<Text>> = [
     ["timber", "missing", "true year", "likelihood", "first", "second", "third"],
   ]
 
-  var exact_count = 0
-  for number in 1..=options.samples {
-    sample = growth.make_sample(edit rng, master, options.rings) catch _ {
-      Log.line(
-        "a tree didn't make {options.rings} rings in {options.years} years, so raise --years"
-      )
-      return 1
-    }
-
-    dates = dating.rank(dating.likelihoods(master, sample.rings), 3)
-    best = dates.first() else {
-      Log.line("the likelihood of {options.rings} rings is beyond the range, so lower --rings")
-      return 1
-    }
-
-    if best.last_year == sample.last_year { exact_count += 1 }
-    rows.push(row(number, sample, dates))
-  }
+  exact_count = timbers.count(timber => timber.dates[0].last_year == timber.last_year)
+  for timber in take timbers { rows.push(row(timber)) }
 
   Console.print("Dating the last of {options.rings} rings, in years 1 to {options.years}\n")
   Console.print(unicode.format_table(rows, [:right, :right, :right]))
@@ -53,17 +48,17 @@ fn main() -> u8 {
   0
 }
 
-fn row(number: Int, sample: Sample, dates: [Date]) -> List<Text> {
-  require not dates.is_empty()
+fn row(timber: Timber) -> List<Text> {
+  require not timber.dates.is_empty()
 
   var cells: List<Text> = [
-    "{number}",
-    "{sample.missing_count}",
-    "{sample.last_year + 1}",
-    "{dates[0].likelihood}",
+    "{timber.number}",
+    "{timber.missing_count}",
+    "{timber.last_year + 1}",
+    "{timber.dates[0].likelihood}",
   ]
 
-  for date in dates {
+  for date in timber.dates {
     cells.push("{date.last_year + 1} ({describe(date.probability)})")
   }
 

@@ -24,5 +24,12 @@ timeout 60 "$dir/caller" > "$dir/times"
 grep -F 'checksum 3995993453: converting' "$dir/times"
 grep -F 'checksum 47939: one number' "$dir/times"
 
-timeout 60 "$dir/timber" --years 8000 --samples 400 > "$dir/season"
-test "$(cksum < "$dir/season")" = '3887282275 34468'
+# Tests run one timber at a time, so this is where several are dated at once.
+for cores in 1 4; do
+  STET_CORES=$cores timeout 60 "$dir/timber" --years 8000 --samples 400 > "$dir/season"
+  test "$(cksum < "$dir/season")" = '3887282275 34468'
+done
+
+# Most machines have no AVX-512, and run other instructions.
+stet build demo/main.stet --no-avx512 -o "$dir/narrow"
+timeout 60 "$dir/narrow" --years 8000 --samples 400 | cmp - "$dir/season"
