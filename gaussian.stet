@@ -103,9 +103,33 @@ fn level(segment: Int) -> Int {
 // Returns the logarithm of a sum, when its terms' logarithms are `base` and `base + lead`.
 pub inline fn raised(base: u32, lead: Int) -> Int {
   require -last_gap < lead < last_gap
-  tested claim result == base + max(lead, 0) + correction(u32(lead.abs()))
+  claim result == base + max(lead, 0) + correction(u32(lead.abs()))
 
   // The base goes in before the shift, since that can be done while the product is worked out.
   i = (lead >> width_bits) + segment_count
+  proof tables_agree(lead.abs() >> width_bits)
+  proof if lead < 0 { tables_agree((-lead - 1) >> width_bits) }
+  proof if lead <= -segment_width { segments_meet(-lead >> width_bits) }
   ((Int(base) << spare_bits) + intercepts[i] + slopes[i] * lead) >> spare_bits
+}
+
+spec fn far_of(segment: Int) -> Int { entries[segment] >> drop_bits }
+
+spec fn drop_of(segment: Int) -> Int { entries[segment] & ((1 << drop_bits) - 1) }
+
+// A segment is the same line in `entries` as on either side of the other tables.
+proof fn tables_agree(segment: Int) {
+  require 0 <= segment < segment_count
+
+  spec drop = drop_of(segment)
+  spec intercept = (far_of(segment) + drop * (segment + 1)) << width_bits
+  claim slopes[segment_count + segment] == (1 << spare_bits) - drop
+  claim slopes[segment_count - 1 - segment] == drop
+  claim intercepts[segment_count + segment] == intercept
+  claim intercepts[segment_count - 1 - segment] == intercept
+}
+
+proof fn segments_meet(segment: Int) {
+  require 1 <= segment < segment_count
+  claim far_of(segment - 1) == far_of(segment) + drop_of(segment)
 }

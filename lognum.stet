@@ -68,6 +68,7 @@ inline fn LogNum.log(self) -> Int { Int(@place) - one_place }
 // Returns the number as it's stored, for saving. Every u32 is a number, and `from_bits` reads it.
 pub fn LogNum.bits(self) -> u32 {
   claim from_bits(result) == self
+  claim result == if @steps() is some(steps) { u32.wrap(steps) } else { 0x8000_0000 }
 
   @place ^ one_place
 }
@@ -126,7 +127,7 @@ pub fn LogNum.div(self, divisor: LogNum) -> LogNum fails DivisionByZero {
 // Returns the sum to within `add_error_steps`, or `largest` if it's beyond the range.
 pub inline fn LogNum.add(self, other: LogNum) -> LogNum {
   // The correction depends on the gap alone, so a test of every gap covers every pair of numbers.
-  tested claim if @steps() is some(a) and other.steps() is some(b) {
+  claim if @steps() is some(a) and other.steps() is some(b) {
     result.steps() is some(steps)
       and steps == saturated(max(a, b) + gaussian.correction(u32((a - b).abs())))
   } else {

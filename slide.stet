@@ -22,6 +22,13 @@ pub fn slide(
   }
 }
 
+spec fn is_covered(track: [u8], pattern: [u8], matched: [List<LogNum>], skipped: [LogNum]) -> Bool {
+  pattern.size >= 1
+    and matched.size == skipped.size
+    and track.all(symbol => symbol < skipped.size)
+    and matched.all(by_item => pattern.all(item => item < by_item.size))
+}
+
 // This defines the answer, and serves for chances that the strips can't take.
 fn slide_by_symbols(
   track: [u8],
@@ -29,6 +36,8 @@ fn slide_by_symbols(
   matched: [List<LogNum>],
   skipped: [LogNum],
 ) -> List<LogNum> {
+  proved require is_covered(track, pattern, matched, skipped)
+
   count = pattern.size
   in_order = matched.map(by_item => pattern.map(item => by_item[item]))
 

@@ -37,9 +37,17 @@ fn slide_in_strips(
   matched: [List<LogNum>],
   skipped: [LogNum],
 ) -> List<LogNum>? {
+  proved require is_covered(track, pattern, matched, skipped)
+  require pattern.size <= track.size
+
   skips = try factors_of(skipped)
   var matches = List<List<Factor>>()
-  for by_item in matched { matches.push(try factors_of(by_item)) }
+  for symbol, by_item in matched {
+    invariant matches.size == symbol, every i in 0..symbol { matches[i].size == matched[i].size }
+
+    matches.push(try factors_of(by_item))
+  }
+
   var table = List<Ratios>.filled(skips.size, [[0; lane_count]; most_rows])
 
   // column[at] is the likelihood that `done` items are used up before the symbol at `at`. That's
@@ -72,6 +80,7 @@ fn factors_of(chances: [LogNum]) -> List<Factor>? {
 // Any states that are left over in the rows repeat the last item, and their results aren't read.
 fn lay_out(edit table: [Ratios], items: [u8], matches: [List<Factor>], skips: [Factor]) {
   require 1 <= items.size <= strip_size, matches.size == table.size, skips.size == table.size
+  proved require matches.all(by_item => items.all(item => item < by_item.size))
 
   height = items.size.ceil_div(lane_count)
   var in_rows = [[u8(0); lane_count]; most_rows]
@@ -91,6 +100,7 @@ fn lay_out(edit table: [Ratios], items: [u8], matches: [List<Factor>], skips: [F
 // Feeds `column` to the first of `count` states, and replaces it with what the last one held.
 simd fn sweep(count: Size, track: [u8], table: [Ratios], skips: [Factor], edit column: [LogNum]) {
   require 1 <= count <= strip_size, column.size == track.size, table.size == skips.size
+  proved require track.all(symbol => symbol < table.size)
 
   simd.enable_gathers()
   simd512.enable()
@@ -127,6 +137,7 @@ inline fn run_inside(
   edit column: [LogNum],
 ) -> Size {
   require last.row < rows.size <= most_rows, column.size == track.size <= block_size
+  proved require table.size == skips.size, track.all(symbol => symbol < table.size)
   claim result <= track.size
 
   if not rows.all(row => row.all(log => log.abs() <= safe_steps)) { return 0 }
@@ -198,6 +209,7 @@ inline fn run_anywhere(
   edit column: [LogNum],
 ) {
   require last.row < rows.size <= most_rows, column.size == track.size
+  proved require table.size == skips.size, track.all(symbol => symbol < table.size)
 
   for at, symbol in track {
     (entering, bottom, skip) = (log_of(column[at]), rows[rows.size - 1], skips[symbol])
