@@ -20,12 +20,6 @@ InvalidNumber is Shown {
 // Returns the number that's nearest to x. Every finite F64 that isn't negative is in range.
 pub inline fn from_f64(x: F64) -> LogNum fails InvalidNumber {
   if quick_log.steps(x) is some(steps) { return from_steps(steps) }
-  hint.cold_path()
-  from_any_f64(x)
-}
-
-fn from_any_f64(x: F64) -> LogNum fails InvalidNumber {
-  hint.no_inline()
   if x < 0.0 { fail :negative }
   from_log2(x.log2())
 }

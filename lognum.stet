@@ -8,7 +8,6 @@ pub module
 
 must only panic explicitly
 
-import hint
 import cpu/simd
 import cpu/simd512
 import ./gaussian { last_gap }
@@ -97,16 +96,12 @@ pub inline fn LogNum.mul(self, other: LogNum) -> LogNum {
     result == zero
   }
 
-  // The rare cases are behind a branch, so a chain of products waits only for the addition.
+  // The rare cases are behind branches, so a chain of products waits only for the addition.
   place = Int(@place) + other.log()
-  LogNum {
-    place: if not @is_zero() and not other.is_zero() and 1 <= place <= top_place {
-      u32(place)
-    } else {
-      hint.cold_path()
-      if @is_zero() or other.is_zero() { 0 } else if place < 1 { 1 } else { top_place }
-    },
-  }
+  if @is_zero() { return self }
+  if other.is_zero() { return other }
+  if 1 <= place <= top_place { return LogNum { place: u32(place) } }
+  if place < 1 { smallest } else { largest }
 }
 
 // Returns the exact quotient, or the nearer end of the range if it's beyond that.
@@ -139,7 +134,6 @@ pub inline fn LogNum.add(self, other: LogNum) -> LogNum {
 
   // Only near the ends of the range can one of two close terms be zero, or their sum saturate.
   if other.place <= last_gap or other.place > top_place - 2 * last_gap {
-    hint.cold_path()
     return add_in_lanes(self, other)
   }
 

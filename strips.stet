@@ -164,7 +164,6 @@ inline fn run_inside(
 
     for j in 0..rows.size {
       invariant every k in 0..lane_count { -safe_steps <= before[k] <= safe_steps + at * growth }
-
       invariant every i in j..rows.size { is_under(rows[i], at) }
       invariant every i in 0..j { is_under(rows[i], at + 1) }
 
