@@ -9,7 +9,7 @@
 2. Beyond the range, a result stops at the nearer end. It never wraps round, and something that's possible never becomes zero.
 3. Every sum is within the stated error of the same sum done slowly at higher precision, however many terms it has.
 4. Adding zero changes nothing, and multiplying by zero gives zero.
-5. Working on a whole slice gives the same bits as working on one number at a time.
+5. Working on a whole slice, or with `slide`, gives the same bits as working on one number at a time.
 6. A date's likelihood counts every way that rings could be missing, and counts each way once.
 
 ## Other rules that a user would notice
@@ -17,4 +17,5 @@
 - A number prints with five significant digits and an exponent, as in `5.0000e-1`, and zero prints as `0`.
 - `bits` gives the logarithm in two's complement, with zero as 0x80000000. Users may save those, so they mustn't change.
 - In the demo, a timber must lie wholly within the master, and every year for its last ring is equally likely beforehand. Dates that tie are listed earliest first.
-- The demo exits with 1 if the master is too short for a timber, or if a timber's likelihood is too near the bottom of the range to trust, which takes about 8,700 rings.
+- The demo exits with 1 if the master is too short for a timber, or if a timber's likelihood is too near the bottom of the range to trust, which takes about 8,700 rings. It reports the problem of the earliest timber that has one.
+- The demo prints the same on any number of cores.
