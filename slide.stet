@@ -15,6 +15,8 @@ pub fn slide(
   require pattern.size >= 1, matched.size == skipped.size
   require track.all(symbol => symbol < skipped.size)
   require matched.all(by_item => pattern.all(item => item < by_item.size))
+  spec matching = Matching { track, pattern, matched, skipped }
+  claim matching.is_answer(result)
 
   if pattern.size > track.size { return List.filled(track.size, zero) }
   slide_in_strips(track, pattern, matched, skipped) else {
@@ -29,7 +31,7 @@ spec fn is_covered(track: [u8], pattern: [u8], matched: [List<LogNum>], skipped:
     and matched.all(by_item => pattern.all(item => item < by_item.size))
 }
 
-// This defines the answer, and serves for chances that the strips can't take.
+// This serves for chances that the strips can't take.
 fn slide_by_symbols(
   track: [u8],
   pattern: [u8],
@@ -37,6 +39,8 @@ fn slide_by_symbols(
   skipped: [LogNum],
 ) -> List<LogNum> {
   proved require is_covered(track, pattern, matched, skipped)
+  spec matching = Matching { track, pattern, matched, skipped }
+  claim matching.is_answer(result)
 
   count = pattern.size
   in_order = matched.map(by_item => pattern.map(item => by_item[item]))
@@ -45,10 +49,20 @@ fn slide_by_symbols(
   var states = List.filled(count + 1, zero)
   states[0] = one
   var next = copy states, ends = List<LogNum>()
-  for symbol in track {
+  for at, symbol in track {
+    invariant states.size == count + 1, next.size == count + 1, next[0] == one, states[0] == one
+    invariant every used in 0..count { states[used] == matching.state(at, used) }
+    invariant ends.size == at, every i in 0..at { ends[i] == matching.ending(i) }
+
+    prove every i in 0..count { in_order[symbol][i] == matching.match_chance(at, i) }
     mul_each(edit next[1..], states[..count], in_order[symbol])
     ends.push(next[count])
     add_scaled(edit next[1..count], states[1..count], skipped[symbol])
+    prove every used in 1..count {
+      next[used]
+        == either(states[used - 1], in_order[symbol][used - 1], states[used], skipped[symbol])
+    }
+
     swap(edit states, edit next)
   }
 

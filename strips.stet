@@ -39,11 +39,14 @@ fn slide_in_strips(
 ) -> List<LogNum>? {
   proved require is_covered(track, pattern, matched, skipped)
   require pattern.size <= track.size
+  spec matching = Matching { track, pattern, matched, skipped }
+  claim if result is some(ends) { matching.is_answer(ends) }
 
   skips = try factors_of(skipped)
   var matches = List<List<Factor>>()
   for symbol, by_item in matched {
     invariant matches.size == symbol, every i in 0..symbol { matches[i].size == matched[i].size }
+    invariant every i in 0..symbol { are_logs_of(matches[i], matched[i]) }
 
     matches.push(try factors_of(by_item))
   }
@@ -56,24 +59,42 @@ fn slide_in_strips(
   last = pattern.size - 1
   while done < last {
     decreases last - done
+    invariant done <= last, column.size == track.size, table.size == skips.size
+    invariant is_column(matching, column, done)
 
     count = min(last - done, strip_size)
     lay_out(edit table, pattern[done..done + count], matches, skips)
     end = track.size - (last - done - count)
+    spec entering = column
     sweep(count, track[done..end], table, skips, edit column[done..end])
+    proof strip_follows_pattern(matching, matches, skips, table, done, count, entering, column)
     done += count
   }
 
   last_matches = matched.map(by_item => by_item[pattern[last]])
-  for at, symbol in track { column[at] = column[at].mul(last_matches[symbol]) }
+  for at, symbol in track {
+    invariant column.size == track.size
+    invariant every i in 0..at { column[i] == matching.ending(i) }
+    invariant every i in at..track.size { column[i] == matching.state(i, last) }
+
+    prove last_matches[symbol] == matching.match_chance(at, last)
+    column[at] = column[at].mul(last_matches[symbol])
+  }
+
   column
 }
 
 fn factors_of(chances: [LogNum]) -> List<Factor>? {
   claim if result is some(found) { found.size == chances.size }
+  claim if result is some(found) { are_logs_of(found, chances) }
 
   var factors = List<Factor>()
-  for chance in chances { factors.push(try Factor.of(chance.log())) }
+  for at, chance in chances {
+    invariant are_logs_of(factors, chances[..at])
+
+    factors.push(try Factor.of(chance.log()))
+  }
+
   factors
 }
 
@@ -81,18 +102,42 @@ fn factors_of(chances: [LogNum]) -> List<Factor>? {
 fn lay_out(edit table: [Ratios], items: [u8], matches: [List<Factor>], skips: [Factor]) {
   require 1 <= items.size <= strip_size, matches.size == table.size, skips.size == table.size
   proved require matches.all(by_item => items.all(item => item < by_item.size))
+  claim every symbol in 0..table.size {
+    is_laid_out(table[symbol], items, matches[symbol], skips[symbol])
+  }
 
   height = items.size.ceil_div(lane_count)
   var in_rows = [[u8(0); lane_count]; most_rows]
   for j in 0..height {
-    for k in 0..lane_count { in_rows[j][k] = items[min(k * height + j, items.size - 1)] }
+    invariant every i in 0..j {
+      every k in 0..lane_count { in_rows[i][k] == item_at(items, i, k) }
+    }
+
+    for k in 0..lane_count {
+      invariant every i in 0..j {
+        every n in 0..lane_count { in_rows[i][n] == item_at(items, i, n) }
+      }
+
+      invariant every n in 0..k { in_rows[j][n] == item_at(items, j, n) }
+
+      in_rows[j][k] = items[min(k * height + j, items.size - 1)]
+    }
   }
 
   for symbol in 0..table.size {
+    invariant every i in 0..symbol { is_laid_out(table[i], items, matches[i], skips[i]) }
+
     (by_item, skip) = (matches[symbol][..], skips[symbol])
     edit ratios = table[symbol]
     for j in 0..height {
-      for k in 0..lane_count { ratios[j][k] = by_item[in_rows[j][k]] - skip }
+      invariant every i in 0..j { is_row_laid_out(ratios[i], i, items, by_item, skip) }
+
+      for k in 0..lane_count {
+        invariant every i in 0..j { is_row_laid_out(ratios[i], i, items, by_item, skip) }
+        invariant every n in 0..k { ratios[j][n] == by_item[in_rows[j][n]] - skip }
+
+        ratios[j][k] = by_item[in_rows[j][k]] - skip
+      }
     }
   }
 }
@@ -101,6 +146,8 @@ fn lay_out(edit table: [Ratios], items: [u8], matches: [List<Factor>], skips: [F
 simd fn sweep(count: Size, track: [u8], table: [Ratios], skips: [Factor], edit column: [LogNum]) {
   require 1 <= count <= strip_size, column.size == track.size, table.size == skips.size
   proved require track.all(symbol => symbol < table.size)
+  spec whole = fresh_run(count, track, table, skips, old column)
+  claim whole.has_left(column, last_spot(count), track.size)
 
   simd.enable_gathers()
   simd512.enable()
@@ -110,13 +157,26 @@ simd fn sweep(count: Size, track: [u8], table: [Ratios], skips: [Factor], edit c
   var at: Size = 0
   while at < track.size {
     decreases track.size - at
+    invariant at <= track.size, whole.has_rows(rows, at), whole.has_left(column, last, at)
 
+    spec (start, entering) = (rows, column)
     end = min(at + block_size, track.size)
     done = run_inside(edit rows, last, track[at..end], table, skips, edit column[at..end])
     if done == 0 {
       run_anywhere(edit rows, last, track[at..end], table, skips, edit column[at..end])
     }
 
+    proof block_continues(
+      whole,
+      start,
+      entering,
+      last,
+      at,
+      end,
+      if done == 0 { end - at } else { done },
+      rows,
+      column,
+    )
     at = if done == 0 { end } else { at + done }
   }
 }
@@ -139,6 +199,8 @@ inline fn run_inside(
   require last.row < rows.size <= most_rows, column.size == track.size <= block_size
   proved require table.size == skips.size, track.all(symbol => symbol < table.size)
   claim result <= track.size
+  spec run = Run { start: old rows, track, table, skips, entering: old column }
+  claim run.has_rows(rows, result), run.has_left(column, last, result)
 
   if not rows.all(row => row.all(log => log.abs() <= safe_steps)) { return 0 }
 
@@ -148,6 +210,8 @@ inline fn run_inside(
     decreases track.size - at
     invariant at <= track.size, -at * reach <= scale <= at * reach
     invariant every j in 0..rows.size { is_under(rows[j], at) }
+    invariant every j in 0..rows.size { run.is_row(rows[j], at, j, scale) }
+    invariant run.has_left(column, last, at)
 
     scaled = column[at].log() - scale
     if column[at].is_zero() or scaled < -safe_steps or scaled > safe_steps { break }
@@ -158,6 +222,7 @@ inline fn run_inside(
     var before = [i32(0); lane_count]
     for k in 0..lane_count {
       invariant every i in 0..k { -safe_steps <= before[i] <= safe_steps + at * growth }
+      invariant every i in 0..k { before[i] + scale == run.before(at, 0, i).log() }
 
       before[k] = if k == 0 { entering } else { bottom[k - 1] }
     }
@@ -166,16 +231,23 @@ inline fn run_inside(
       invariant every k in 0..lane_count { -safe_steps <= before[k] <= safe_steps + at * growth }
       invariant every i in j..rows.size { is_under(rows[i], at) }
       invariant every i in 0..j { is_under(rows[i], at + 1) }
+      invariant every k in 0..lane_count { before[k] + scale == run.before(at, j, k).log() }
+      invariant every i in j..rows.size { run.is_row(rows[i], at, i, scale) }
+      invariant every i in 0..j { run.is_row(rows[i], at + 1, i, scale + skips[symbol]) }
 
       (here, ratios) = (rows[j], in_rows[j])
       var next = [i32(0); lane_count]
       for k in 0..lane_count {
         invariant every i in 0..k { -safe_steps <= next[i] <= safe_steps + (at + 1) * growth }
+        invariant every i in 0..k {
+          next[i] + scale + skips[symbol] == run.cell(at + 1, j, i).log()
+        }
 
         // The gap can be too wide for an i32, but it always fits a u32.
         moved = before[k] + ratios[k]
         high = max(moved, here[k])
         next[k] = high + i32(gaussian.correction(u32.wrap(high -% min(moved, here[k]))))
+        proof scaling_changes_nothing(run, at, j, k, scale, before[k], here[k], next[k])
       }
 
       rows[j] = next
@@ -186,8 +258,16 @@ inline fn run_inside(
     at += 1
   }
 
-  for edit row in rows {
-    for k in 0..lane_count { row[k] += i32(scale) }
+  for j, edit row in rows {
+    invariant every i in 0..j { run.is_row(rows[i], at, i, 0) }
+    invariant every i in j..rows.size { run.is_row(rows[i], at, i, scale) }
+
+    for k in 0..lane_count {
+      invariant every i in 0..k { row[i] == run.cell(at, j, i).log() }
+      invariant every i in k..lane_count { row[i] + scale == run.cell(at, j, i).log() }
+
+      row[k] += i32(scale)
+    }
   }
 
   at
@@ -209,21 +289,34 @@ inline fn run_anywhere(
 ) {
   require last.row < rows.size <= most_rows, column.size == track.size
   proved require table.size == skips.size, track.all(symbol => symbol < table.size)
+  spec run = Run { start: old rows, track, table, skips, entering: old column }
+  claim run.has_rows(rows, track.size), run.has_left(column, last, track.size)
 
   for at, symbol in track {
+    invariant run.has_rows(rows, at), run.has_left(column, last, at)
+
     (entering, bottom, skip) = (log_of(column[at]), rows[rows.size - 1], skips[symbol])
     column[at] = number(rows[last.row][last.lane])
     var before = [i32(0); lane_count]
     for k in 0..lane_count {
+      invariant every i in 0..k { before[i] == run.before(at, 0, i).log() }
+
       before[k] = if k == 0 { entering } else { bottom[k - 1] }
     }
 
     for j in 0..rows.size {
+      invariant every k in 0..lane_count { before[k] == run.before(at, j, k).log() }
+      invariant every i in j..rows.size { run.is_row(rows[i], at, i, 0) }
+      invariant every i in 0..j { run.is_row(rows[i], at + 1, i, 0) }
+
       (here, ratios) = (rows[j], table[symbol][j])
       var next = [i32(0); lane_count]
       for k in 0..lane_count {
+        invariant every i in 0..k { next[i] == run.cell(at + 1, j, i).log() }
+
         moved = mul_in_lanes(number(before[k]), number(ratios[k] + skip))
         next[k] = log_of(add_in_lanes(moved, mul_in_lanes(number(here[k]), number(skip))))
+        proof lanes_take_a_step(run, at, j, k, before[k], here[k], next[k])
       }
 
       rows[j] = next
@@ -232,6 +325,14 @@ inline fn run_anywhere(
   }
 }
 
-inline fn number(log: i32) -> LogNum { from_bits(u32.wrap(log)) }
+inline fn number(log: i32) -> LogNum {
+  claim result.log() == log
 
-inline fn log_of(x: LogNum) -> i32 { i32.wrap(x.bits()) }
+  from_bits(u32.wrap(log))
+}
+
+inline fn log_of(x: LogNum) -> i32 {
+  claim result == x.log()
+
+  i32.wrap(x.bits())
+}
