@@ -1,5 +1,7 @@
 // Laws about the package, stated as a user would see them. This file is only here for its proofs.
-import ./lognum { LogNum, one, zero }
+import ./exact { doubling, shifted, worth }
+import ./lognum { LogNum, Steps, largest, one, zero }
+import ./proofs/add_error
 
 pub proof fn numbers_compare_as_their_logarithms(a: LogNum, b: LogNum) {
   claim zero <= a
@@ -36,7 +38,23 @@ pub proof fn a_sum_is_between_its_larger_term_and_double_that(a: LogNum, b: LogN
   claim max(a, b) <= a.add(b) <= max(a, b).mul(lognum.from_steps(65_536))
 }
 
-// The tests try every narrower gap.
 pub proof fn a_far_smaller_term_adds_nothing(a: LogNum, b: LogNum) {
   claim if a.steps() is some(x) and b.steps() is some(y) and x - y >= 18 * 65_536 { a.add(b) == a }
+}
+
+// The exact arithmetic in the laws below has the right base, to a part in a million million.
+pub proof fn a_doubling_doubles_a_worth(steps: Steps) {
+  spec (once, twice) = (worth(8 * steps), worth(8 * steps + doubling))
+  claim (twice - 2 * once).abs() * 1_000_000_000_000 <= twice
+
+  add_error.doubling_makes_two(8 * steps)
+}
+
+// The exact sum is within five eighths of a step of the answer, unless that has saturated.
+pub proof fn a_sum_of_two_is_within_its_error(a: LogNum, b: LogNum) {
+  spec total = shifted(a, 0) + shifted(b, 0)
+  claim shifted(a.add(b), -5) <= total
+  claim a.add(b) == largest or total <= shifted(a.add(b), 5)
+
+  add_error.adding(a, b, 0)
 }
