@@ -6,7 +6,7 @@
 import ./lognum { LogNum }
 
 // Logarithms here are in eighths of a step, so that the error of one addition, 0.625, is 5.
-pub const add_error = 5
+pub const error_per_add = 5
 pub const doubling = 8 * 65_536
 
 // fall / unit is 2^(-1/524288) to 18 digits. proved.stet checks that a doubling of them makes 2.
@@ -28,4 +28,9 @@ pub spec fn worth(eighths: Int) -> Int {
 // The worth of x, once it's multiplied by this many eighths of a step.
 pub spec fn shifted(x: LogNum, eighths: Int) -> Int {
   if x.steps() is some(steps) { worth(8 * steps + eighths) } else { 0 }
+}
+
+// The exact sum of the terms, shifted in the same way.
+pub spec fn total(terms: [LogNum], eighths: Int) -> Int {
+  terms.sum(term => shifted(term, eighths))
 }

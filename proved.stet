@@ -2,6 +2,7 @@
 import ./exact { doubling, shifted, worth }
 import ./lognum { LogNum, Steps, largest, one, zero }
 import ./proofs/add_error
+import ./proofs/sum_error
 
 pub proof fn numbers_compare_as_their_logarithms(a: LogNum, b: LogNum) {
   claim zero <= a
@@ -57,4 +58,28 @@ pub proof fn a_sum_of_two_is_within_its_error(a: LogNum, b: LogNum) {
   claim a.add(b) == largest or total <= shifted(a.add(b), 5)
 
   add_error.adding(a, b, 0)
+}
+
+pub proof fn only_zeros_sum_to_zero(terms: [LogNum]) {
+  claim (lognum.sum(terms) == zero) == terms.all(term => term == zero)
+
+  sum_error.paired_is_at_least_each(terms)
+  if terms.all(term => term == zero) { sum_error.zeros_sum_to_zero(terms) }
+}
+
+// If a sum wrapped round, it would be less than one of its terms.
+pub proof fn a_sum_is_at_least_each_term(terms: [LogNum]) {
+  claim terms.all(term => term <= lognum.sum(terms))
+
+  sum_error.paired_is_at_least_each(terms)
+}
+
+// The exact sum is within `sum_error_steps` of the answer, unless that has saturated.
+pub proof fn a_sum_of_any_size_is_within_its_error(terms: [LogNum]) {
+  spec (answer, error) = (lognum.sum(terms), 5 * lognum.rounds_of_pairs(terms.size))
+  claim shifted(answer, -error) <= exact.total(terms, 0)
+  claim answer == largest or exact.total(terms, 0) <= shifted(answer, error)
+
+  sum_error.rounds_grow(0, terms.size)
+  sum_error.paired_is_close(terms, 0)
 }

@@ -66,6 +66,7 @@ pub simd fn product(factors: [LogNum]) -> LogNum {
 // pairs, so no term goes through more than log2(terms.size) additions, rounded up.
 pub fn sum(terms: [LogNum]) -> LogNum {
   decreases terms.size
+  claim result == paired_sum(terms)
 
   if terms.size <= 2 * scratch_size { return sum_block(terms) }
   half = terms.size / 2
@@ -73,7 +74,12 @@ pub fn sum(terms: [LogNum]) -> LogNum {
 }
 
 // How far `sum` can be from the true sum of this many terms, in steps.
-pub fn sum_error_steps(count: Size) -> F64 { add_error_steps * F64(max(count - 1, 0).bit_width()) }
+pub fn sum_error_steps(count: Size) -> F64 {
+  claim result == 0.625 * F64(rounds_of_pairs(count))
+
+  proof rounds_are_bit_width(count)
+  add_error_steps * F64(max(count - 1, 0).bit_width())
+}
 
 const scratch_size = 512
 
@@ -81,16 +87,22 @@ const scratch_size = 512
 // waits for the next pass.
 simd fn sum_block(terms: [LogNum]) -> LogNum {
   require terms.size <= 2 * scratch_size
+  claim result == folded_sum(terms)
 
   simd.enable_gathers()
   var sums = [zero; scratch_size], count = terms.size.ceil_div(2)
   sums[..count].copy_from(terms[..count])
   add_to(edit sums[..terms.size - count], terms[count..])
+  prove sums[..count] == folded(terms)
   while count > 1 {
     decreases count
+    invariant count <= scratch_size, folded_sum(sums[..count]) == folded_sum(terms)
+    invariant if count == 0 { sums[0] == zero }
 
+    spec before = sums[..count]
     kept = count.ceil_div(2)
     add_to(edit sums[..kept][..count - kept], sums[kept..count])
+    prove sums[..kept] == folded(before)
     count = kept
   }
 
@@ -99,6 +111,52 @@ simd fn sum_block(terms: [LogNum]) -> LogNum {
 
 inline fn add_to(edit totals: [LogNum], terms: [LogNum]) {
   require terms.size == totals.size
+  claim every i in 0..totals.size { totals[i] == (old totals)[i].add(terms[i]) }
 
   for i in 0..totals.size { totals[i] = add_in_lanes(totals[i], terms[i]) }
+}
+
+// What `sum` has to answer, one number at a time. proved.stet has what follows from it.
+pub spec fn paired_sum(terms: [LogNum]) -> LogNum {
+  decreases terms.size
+
+  if terms.size <= 1024 { return folded_sum(terms) }
+  paired_sum(terms[..terms.size / 2]).add(paired_sum(terms[terms.size / 2..]))
+}
+
+pub spec fn folded_sum(terms: [LogNum]) -> LogNum {
+  decreases terms.size
+
+  if terms.size <= 1 { terms.first() else zero } else { folded_sum(folded(terms)) }
+}
+
+// The second half of the terms, added to the first.
+pub spec fn folded(terms: [LogNum]) -> [LogNum] {
+  spec kept = terms.size.ceil_div(2)
+  claim result.size == kept
+  claim every i in 0..kept {
+    result[i] == if i + kept < terms.size { terms[i].add(terms[i + kept]) } else { terms[i] }
+  }
+
+  half = terms.size.ceil_div(2)
+  range_list(0, half).map(i => (terms.get(i) else zero).add(terms.get(i + half) else zero))
+}
+
+// log2(count), rounded up.
+pub spec fn rounds_of_pairs(count: Int) -> Int {
+  decreases count
+  claim result >= 0
+
+  if count <= 1 { 0 } else { 1 + rounds_of_pairs(count.ceil_div(2)) }
+}
+
+proof fn rounds_are_bit_width(count: Size) {
+  decreases count
+  claim rounds_of_pairs(count) == max(count - 1, 0).bit_width()
+
+  if count > 1 {
+    rounds_are_bit_width(count.ceil_div(2))
+    prove count.ceil_div(2) - 1 == (count - 1) / 2
+    prove (count - 1).bit_width() == 1 + ((count - 1) / 2).bit_width() by bits
+  }
 }

@@ -73,6 +73,18 @@ test "a sum of many close numbers is within the stated error" (seed: u32, count:
   expect is_sum_within_error(terms)
 }
 
+// The proof is about exact.stet's arithmetic, so this compares a large sum with floats as well.
+test "a sum of half a million unequal numbers is within the stated error" {
+  set_time_limit(120s)
+  var rng = random.new(1)
+  spread = each(1000, 1_500_000)
+  expect is_sum_within_error(List.filled_by(524_289, _ => from_steps(-rng.below(spread))))
+}
+
+test "a sum of many terms stops at the top of the range" {
+  expect sum(List.filled(each(2, 3, 1024, 5000), from_steps(max_steps - 1000))) == largest
+}
+
 test "a sum counts each term once, wherever it is" {
   count = each(1, 2, 3, 7, 33, 1023, 1024, 1025, 2051)
   var terms = List.filled(count, zero)

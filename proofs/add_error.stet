@@ -1,6 +1,6 @@
 // The error of one addition. A build tries every gap, by code that's proved to check it rightly.
 
-import ../exact { add_error, horizon, shifted, unit, worth }
+import ../exact { error_per_add, horizon, shifted, unit, worth }
 import ../gaussian { correction, last_gap }
 import ../lognum { LogNum, largest }
 import ./ratios { Drop, use_drop, worth_grows }
@@ -12,9 +12,9 @@ pub const near = horizon / 2
 spec fn is_close(at: Int, gap: Int, rise: Int) -> Bool {
   opaque
 
-  worth(at + 8 * rise - add_error)
+  worth(at + 8 * rise - error_per_add)
     <= worth(at) + worth(at - 8 * gap)
-    <= worth(at + 8 * rise + add_error)
+    <= worth(at + 8 * rise + error_per_add)
 }
 
 spec fn is_always_close(gap: Int) -> Bool {
@@ -34,15 +34,16 @@ const survey: Survey = try_every_gap()
 
 fn try_every_gap() -> Survey {
   step = Drop(8)
-  var smaller = Drop(0), rise = 0, over = Drop(add_error), under = Drop(0)
+  var smaller = Drop(0), rise = 0, over = Drop(error_per_add), under = Drop(0)
   for gap in 0..last_gap + 1 {
     invariant every tried in 0..gap { is_always_close(tried) }
     invariant smaller.eighths == 8 * gap, 0 <= rise <= 65_536
-    invariant over.eighths == 8 * rise + add_error, under.eighths == max(8 * rise - add_error, 0)
+    invariant over.eighths == 8 * rise + error_per_add,
+      under.eighths == max(8 * rise - error_per_add, 0)
 
     if correction(u32(gap)) != rise {
       rise = correction(u32(gap))
-      (over, under) = (Drop(8 * rise + add_error), Drop(max(8 * rise - add_error, 0)))
+      (over, under) = (Drop(8 * rise + error_per_add), Drop(max(8 * rise - error_per_add, 0)))
     }
 
     // Going down from either end of the allowed error, the two terms make at most or at least all.
@@ -65,7 +66,8 @@ fn try_every_gap() -> Survey {
 proof fn bounds_settle_it(at: Int, gap: Int, rise: Int, smaller: Drop, over: Drop, under: Drop) {
   require -3 * near / 2 <= at <= 3 * near / 2, 0 <= gap <= last_gap, 0 <= rise <= 65_536
   require smaller.eighths == 8 * gap
-  require over.eighths == 8 * rise + add_error, under.eighths == max(8 * rise - add_error, 0)
+  require over.eighths == 8 * rise + error_per_add,
+    under.eighths == max(8 * rise - error_per_add, 0)
   require over.high * (unit + smaller.high) <= unit * unit
   require under.low * (unit + smaller.low) >= unit * unit
   claim is_close(at, gap, rise)
@@ -73,7 +75,7 @@ proof fn bounds_settle_it(at: Int, gap: Int, rise: Int, smaller: Drop, over: Dro
   use_drop(smaller, at)
   use_drop(over, at + over.eighths)
   use_drop(under, at + under.eighths)
-  worth_grows(at + 8 * rise - add_error, at + under.eighths)
+  worth_grows(at + 8 * rise - error_per_add, at + under.eighths)
   spec total = worth(at) + worth(at - 8 * gap)
   ratios_cancel(total, worth(at), worth(at + over.eighths), unit + smaller.high, over.high)
   ratios_cancel(-total, -worth(at), -worth(at + under.eighths), unit + smaller.low, under.low)
@@ -98,7 +100,7 @@ proof fn surveyed(done: Survey, at: Int, gap: Int) {
 // A term that's 2^18 times smaller than another adds no more than the error of one addition.
 pub proof fn is_negligible(at: Int, small: Int) {
   require -3 * near / 2 <= small <= at - 8 * last_gap, at <= 3 * near / 2
-  claim worth(at) + worth(small) <= worth(at + add_error)
+  claim worth(at) + worth(small) <= worth(at + error_per_add)
 
   surveyed(survey, at, last_gap)
   worth_grows(small, at - 8 * last_gap)
@@ -109,8 +111,8 @@ pub proof fn adding(a: LogNum, b: LogNum, shift: Int) {
   require -near <= shift <= near
 
   spec total = shifted(a, shift) + shifted(b, shift)
-  claim shifted(a.add(b), shift - add_error) <= total
-  claim a.add(b) == largest or total <= shifted(a.add(b), shift + add_error)
+  claim shifted(a.add(b), shift - error_per_add) <= total
+  claim a.add(b) == largest or total <= shifted(a.add(b), shift + error_per_add)
 
   if a.steps() is some(x) and b.steps() is some(y) {
     spec (at, gap) = (8 * max(x, y) + shift, (x - y).abs())
@@ -119,18 +121,18 @@ pub proof fn adding(a: LogNum, b: LogNum, shift: Int) {
       surveyed(survey, at, gap)
     } else {
       is_negligible(at, at - 8 * gap)
-      worth_grows(at - add_error, at)
+      worth_grows(at - error_per_add, at)
     }
 
     prove is_close(at, gap, rise)
     prove total == worth(at) + worth(at - 8 * gap)
     worth_grows(
-      8 * lognum.saturated(max(x, y) + rise) + shift - add_error,
-      at + 8 * rise - add_error,
+      8 * lognum.saturated(max(x, y) + rise) + shift - error_per_add,
+      at + 8 * rise - error_per_add,
     )
   } else {
-    shift_grows(a.add(b), shift - add_error, shift)
-    shift_grows(a.add(b), shift, shift + add_error)
+    shift_grows(a.add(b), shift - error_per_add, shift)
+    shift_grows(a.add(b), shift, shift + error_per_add)
   }
 }
 
