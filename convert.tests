@@ -32,6 +32,16 @@ test "what isn't a non-negative number is refused" {
   expect from_log2(F64.nan()) fails :not_a_number
 }
 
+test "any float is refused, or stored, as the plain version does it" (bits: u64) {
+  x = each(F64.from_bits(bits), -F64.from_bits(bits), F64.from_bits(bits >> 12), -F64.nan())
+  expect outcome(() => from_f64(x)) == outcome(() => plain.from_f64(x))
+}
+
+fn outcome(convert: fn() -> LogNum fails InvalidNumber) -> Text {
+  converted = convert() catch problem { return "{problem}" }
+  "{converted.bits()}"
+}
+
 test "a logarithm beyond the range saturates" {
   far = each(32_768.0, 1e30, F64.max_value())
   expect from_log2(far) == largest and from_log2(-far) == smallest
