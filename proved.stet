@@ -2,7 +2,9 @@
 import ./exact { doubling, shifted, worth }
 import ./lognum { LogNum, Steps, largest, one, zero }
 import ./proofs/add_error
+import ./proofs/float_error
 import ./proofs/sum_error
+import ./quick_log
 
 pub proof fn numbers_compare_as_their_logarithms(a: LogNum, b: LogNum) {
   claim zero <= a
@@ -82,4 +84,21 @@ pub proof fn a_sum_of_any_size_is_within_its_error(terms: [LogNum]) {
 
   sum_error.rounds_grow(0, terms.size)
   sum_error.paired_is_close(terms, 0)
+}
+
+// A normal float is mantissa / 2^52 × 2^exponent. If the table settles it, the answer is 2^exponent
+// times a number that's within four eighths of a step of that fraction.
+pub fn the_table_finds_the_nearest_number(x: F64) -> LogNum {
+  require quick_log.steps(x) is not none
+  spec exponent = Int(x.bits() >> 52) - 1023
+  spec mantissa = (1 << 52) + x.bits() % (1 << 52)
+  claim succeeds and -1022 <= exponent <= 1023
+  claim if succeeds {
+    shifted(result, -exponent * doubling - 4) << 52
+      <= mantissa * worth(0)
+      <= shifted(result, -exponent * doubling + 4) << 52
+  }
+
+  proof if quick_log.steps(x) is some(found) { float_error.is_nearest(x.bits(), found) }
+  lognum.from_f64(x)
 }
