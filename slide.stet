@@ -6,6 +6,9 @@ part of lognum
 // It may start anywhere. From there on, a symbol either matches the pattern's next item, with the
 // chance `matched[symbol][item]`, or is skipped, with the chance `skipped[symbol]`. Every way of
 // skipping is summed over, by two products and a sum for each symbol and item.
+//
+// An answer that went through a saturated value needn't be saturated itself. `least_trusted` says
+// which answers are within the stated error.
 pub fn slide(
   track: [u8],
   pattern: [u8],

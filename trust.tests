@@ -1,0 +1,89 @@
+// Slides in F64 logarithms, which can't saturate. Returns each likelihood's logarithm in steps.
+fn wide_slide(track: [u8], pattern: [u8], matched: [List<LogNum>], skipped: [LogNum]) -> List<F64> {
+  var states = List.filled(pattern.size, -F64.infinity()), ends = List<F64>()
+  for symbol in track {
+    var before = 0.0, moved = 0.0
+    for i, item in pattern {
+      moved = before + matched[symbol][item].log2()
+      before = states[i]
+      states[i] = log2_sum(moved, before + skipped[symbol].log2())
+    }
+
+    ends.push(moved * 65_536.0)
+  }
+
+  ends
+}
+
+fn log2_sum(a: F64, b: F64) -> F64 {
+  if a == -F64.infinity() { b } else { max(a, b) + (1.0 + (-(a - b).abs()).exp2()).log2() }
+}
+
+// Checks all that `least_trusted` promises, and returns how many likelihoods it vouches for.
+fn count_trusted(track: [u8], pattern: [u8], matched: [List<LogNum>], skipped: [LogNum]) -> Int {
+  ends = slide(track, pattern, matched, skipped)
+  least = least_trusted(track, pattern, matched, skipped)
+  var count = 0
+  for at, expected in wide_slide(track, pattern, matched, skipped) {
+    expect (ends[at] == zero) == (expected == -F64.infinity())
+    if least is some(floor) and ends[at] != zero {
+      (excess, error) = (ends[at].log2() * 65_536.0 - expected, 0.625 * F64(at + 1))
+      expect excess >= -error
+      expect ends[at] < floor or excess <= error
+      count += Int(ends[at] >= floor)
+    }
+  }
+
+  count
+}
+
+test "a likelihood that saturated and then rose again isn't trusted" {
+  set_time_limit(120s)
+  (track, pattern) = (List.filled(1000, u8(0)), List.filled(900, u8(0)) + List.filled(30, u8(1)))
+  matched: List<List<LogNum>> = [[from_f64(1e-12), from_f64(0.9)]]
+  skipped = [from_f64(0.1)]
+
+  // It's truly about 1e-10762.
+  last = slide(track, pattern, matched, skipped)[999]
+  expect "{last}" == "6.1187e-9864" and not last.is_saturated()
+  expect least_trusted(track, pattern, matched, skipped) is some(least) and last < least
+  expect count_trusted(track, pattern, matched, skipped) == 0
+
+  // With a hundred fewer unlikely items, every likelihood that isn't zero is in range.
+  expect count_trusted(track, pattern[100..], matched, skipped) == 171
+}
+
+test "nor is one that large chances lift all the way back to the middle of the range" {
+  matched: List<List<LogNum>> = [[smallest, from_log2(16_000.0)], [zero, from_log2(16_000.0)]]
+  ends = slide([0, 0, 1], [0, 0, 1], matched, [zero, zero])
+  expect ends[2] == smallest.mul(from_log2(16_000.0))
+  expect count_trusted([0, 0, 1], [0, 0, 1], matched, [zero, zero]) == 0
+}
+
+test "nothing is trusted if a likelihood could have stopped at the top and fallen again" {
+  matched: List<List<LogNum>> = [[from_log2(20_000.0), from_log2(-20_000.0)]]
+  expect not slide([0, 0, 0], [0, 0, 1], matched, [zero])[2].is_saturated()
+  expect least_trusted([0, 0, 0], [0, 0, 1], matched, [zero]) is none
+}
+
+test "only the chances that the track and the pattern use raise the limit" {
+  matched: List<List<LogNum>> = [[from_f64(0.5), largest], [from_log2(10.0), zero]]
+  skipped = [from_f64(0.25), zero]
+  expect least_trusted([0, 0, 0], [0], matched, skipped) == smallest.mul(from_log2(40.0))
+  expect least_trusted([], [1], matched, skipped) == smallest.mul(from_log2(40.0))
+  expect least_trusted([1, 1, 0], [0], matched, skipped)
+    == smallest.mul(from_steps(60 * 65_536 + 6))
+}
+
+// Chances of up to 2^±8192 reach both ends of the range within a few symbols.
+test "a trusted likelihood is within the stated error" (
+  track: List<Bool>,
+  pattern: List<Bool>,
+  logs: [i8; 6],
+  scale: u8,
+) {
+  table =
+    logs.map(log => if log % 7 == 6 { zero } else { from_steps((Int(log) - 100) << (scale % 22)) })
+  (symbols, items) = (track.map(bit => u8(bit)), pattern.map(bit => u8(bit)) + [u8(1)])
+  _ = count_trusted(symbols, items, [copy table[..2], copy table[2..4]], table[4..])
+}
