@@ -3,7 +3,7 @@
 // A proof has no real numbers, so each number stands for a vast integer, its *worth*. All worths
 // have the same scale, so they can be added and compared with no rounding at all.
 
-import ./lognum { LogNum }
+import ./lognum { LogNum, Matching }
 
 // Logarithms here are in eighths of a step, so that the error of one addition, 0.625, is 5.
 pub const error_per_add = 5
@@ -33,4 +33,46 @@ pub spec fn shifted(x: LogNum, eighths: Int) -> Int {
 // The exact sum of the terms, shifted in the same way.
 pub spec fn total(terms: [LogNum], eighths: Int) -> Int {
   terms.sum(term => shifted(term, eighths))
+}
+
+// A *way* has a Bool for each symbol from the pattern's first match on, which is true for a match
+// and false for a skip. This is whether it uses up `used` items within the symbols before `at`.
+pub spec fn is_way(way: [Bool], at: Int, used: Int) -> Bool {
+  way.size <= at and way.count_of(true) == used and (way.size == 0 or way[0])
+}
+
+// A list of those. proved.stet shows that it has each one once, and nothing else.
+pub spec fn ways(at: Int, used: Int) -> [[Bool]] {
+  decreases at
+
+  if used <= 0 { return [[]] }
+  if at <= 0 { return [] }
+  followed_by(ways(at - 1, used - 1), true) + followed_by(ways(at - 1, used), false)
+}
+
+pub spec fn followed_by(starts: [[Bool]], is_match: Bool) -> [[Bool]] {
+  starts.map(way => way + [is_match])
+}
+
+// The exact product of the chances along a way that stops before `at`, shifted by `eighths`.
+pub spec fn way_worth(matching: Matching, way: [Bool], at: Int, eighths: Int) -> Int {
+  decreases way.size
+  claim result >= 0
+
+  is_match = way.last() else return worth(eighths)
+  earlier = way[..way.size - 1]
+  chance = if is_match {
+    matching.match_chance(at - 1, earlier.count_of(true))
+  } else {
+    matching.skip_chance(at - 1)
+  }
+
+  steps = chance.steps() else return 0
+  way_worth(matching, earlier, at - 1, eighths + 8 * steps)
+}
+
+// The exact likelihood that the pattern's last item matches the symbol at `at`.
+pub spec fn likelihood(matching: Matching, at: Int) -> Int {
+  followed_by(ways(at, matching.pattern.size - 1), true)
+    .sum(way => way_worth(matching, way, at + 1, 0))
 }

@@ -1,9 +1,10 @@
 // Laws about the package, stated as a user would see them. This file is only here for its proofs.
 import ./exact { doubling, shifted, worth }
-import ./lognum { LogNum, Steps, largest, one, zero }
+import ./lognum { LogNum, Matching, Steps, largest, one, zero }
 import ./proofs/add_error
 import ./proofs/float_error
 import ./proofs/sum_error
+import ./proofs/ways
 import ./quick_log
 
 pub proof fn numbers_compare_as_their_logarithms(a: LogNum, b: LogNum) {
@@ -101,4 +102,32 @@ pub fn the_table_finds_the_nearest_number(x: F64) -> LogNum {
 
   proof if quick_log.steps(x) is some(found) { float_error.is_nearest(x.bits(), found) }
   lognum.from_f64(x)
+}
+
+// The exact likelihood is a sum over this list, so it counts every way of skipping, and each once.
+pub proof fn each_way_of_skipping_counts_once(way: [Bool], at: Size, used: Size) {
+  claim exact.ways(at, used).count_of(way) == if exact.is_way(way, at, used) { 1 } else { 0 }
+
+  ways.each_is_listed_once(way, at, used)
+}
+
+pub fn only_an_impossible_ending_is_zero(
+  track: [u8],
+  pattern: [u8],
+  matched: [List<LogNum>],
+  skipped: [LogNum],
+) -> List<LogNum> {
+  spec matching = Matching { track, pattern, matched, skipped }
+  claim every at in 0..track.size {
+    (result[at] == zero) == (exact.likelihood(matching, at) == 0)
+  }
+
+  ends = lognum.slide(track, pattern, matched, skipped)
+  prove every at in 0..track.size {
+    (ends[at] == zero) == (exact.likelihood(matching, at) == 0)
+  } by {
+    ways.endings_agree_on_zero(matching, at)
+  }
+
+  ends
 }
