@@ -3,6 +3,7 @@ import ./exact { doubling, shifted, worth }
 import ./lognum { LogNum, Matching, Steps, largest, one, zero }
 import ./proofs/add_error
 import ./proofs/float_error
+import ./proofs/slide_error
 import ./proofs/sum_error
 import ./proofs/ways
 import ./quick_log
@@ -130,4 +131,55 @@ pub fn only_an_impossible_ending_is_zero(
   }
 
   ends
+}
+
+// Whether an answer is as good as `least_trusted` promises, when that returns `least`.
+spec fn is_as_promised(answer: LogNum, truth: Int, at: Int, least: LogNum) -> Bool {
+  spec error = 5 * (at + 1)
+  truth <= shifted(answer, error) and (answer < least or shifted(answer, -error) <= truth)
+}
+
+pub fn a_trusted_likelihood_is_within_its_error(
+  track: [u8],
+  pattern: [u8],
+  matched: [List<LogNum>],
+  skipped: [LogNum],
+) -> (List<LogNum>, LogNum?) {
+  spec matching = Matching { track, pattern, matched, skipped }
+  claim if result is (ends, some(least)) {
+    every at in 0..track.size {
+      is_as_promised(ends[at], exact.likelihood(matching, at), at, least)
+    }
+  }
+
+  answers = lognum.slide(track, pattern, matched, skipped)
+  limit = lognum.least_trusted(track, pattern, matched, skipped)
+  proof if limit is some(least) {
+    prove every at in 0..track.size {
+      is_as_promised(answers[at], exact.likelihood(matching, at), at, least)
+    } by {
+      slide_error.ending_is_close(matching, at)
+    }
+  }
+
+  (answers, limit)
+}
+
+// A `least_trusted` that trusted nothing would keep the last law too. Three steps under one is
+// 0.99997.
+pub fn ordinary_chances_are_trusted_almost_to_the_bottom(
+  track: [u8],
+  pattern: [u8],
+  matched: [List<LogNum>],
+  skipped: [LogNum],
+) -> LogNum? {
+  spec matching = Matching { track, pattern, matched, skipped }
+  spec are_ordinary = slide_error.has_chances_within(matching, lognum.from_steps(-3))
+  claim if are_ordinary {
+    result == lognum.smallest.mul(lognum.from_steps(40 * 65_536))
+  }
+
+  least = lognum.least_trusted(track, pattern, matched, skipped)
+  proof if are_ordinary { slide_error.small_chances_never_rise(matching, track.size) }
+  least
 }
