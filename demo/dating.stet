@@ -25,6 +25,14 @@ fn for_each_class<T: Owned>(make: fn(Class) -> T) -> List<T> {
 // This is the forward algorithm. It takes two products and a sum for each year and ring.
 pub fn likelihoods(master: [Class], rings: [Class]) -> List<LogNum> {
   require rings.size >= 1
+  spec matching = lognum.Matching {
+    track: master,
+    pattern: rings,
+    matched: ring_chances,
+    skipped: missing_chances,
+  }
+
+  claim matching.is_answer(result)
 
   lognum.slide(master, rings, ring_chances, missing_chances)
 }
@@ -33,16 +41,26 @@ fn stored(chance: F64) -> LogNum {
   lognum.from_f64(chance) catch e { panic("the model gave a bad chance: {e}") }
 }
 
-// Each product that saturates adds at most `smallest` to a likelihood. No run has 2^64 of those, so
-// above this, which is 2^128 times `smallest`, they make no difference.
+// This is 2^128 times `smallest`. The model's chances never add up to one, so for any master and
+// sample it's well above `lognum.least_trusted`.
 const least_reliable: LogNum = lognum.from_steps(128 * lognum.steps_per_doubling - lognum.max_steps)
 
 // Returns up to `count` dates, likeliest first, and the earlier first if two tie. It leaves out a
 // year that's impossible, or whose likelihood is so faint that saturation may have raised it.
 pub fn rank(by_year: [LogNum], count: Size) -> List<Date> {
+  claim result.size == min(count, by_year.count(likelihood => likelihood >= least_reliable))
+  claim every date in result { is_from(date, by_year) }
+  claim is_in_order(result)
+  claim every year in 0..by_year.size { has_its_due(result, count, year, by_year[year]) }
+
   total = lognum.sum(by_year)
   var dates = List<Date>()
   for last_year, likelihood in by_year {
+    invariant dates.size == min(count, by_year[..last_year].count(each => each >= least_reliable))
+    invariant every date in dates { date.last_year < last_year and is_from(date, by_year) }
+    invariant is_in_order(dates)
+    invariant every year in 0..last_year { has_its_due(dates, count, year, by_year[year]) }
+
     if likelihood < least_reliable { continue }
     if dates.size == count and not (dates.last() is some(last) and last.likelihood < likelihood) {
       continue
@@ -50,9 +68,40 @@ pub fn rank(by_year: [LogNum], count: Size) -> List<Date> {
 
     probability = likelihood.div(total) catch _ { panic("the total includes this likelihood") }
     at = dates.partition_point(date => date.likelihood >= likelihood)
+    spec before = dates
     dates.insert(at, Date { last_year, likelihood, probability })
     dates.truncate(count)
+    prove at < dates.size, dates[at].last_year == last_year
+    prove every i in 0..before.size {
+      if i < at { dates[i] == before[i] } else { i + 1 == count or dates[i + 1] == before[i] }
+    }
   }
 
   dates
+}
+
+// Whether a date has its own year's likelihood, which is reliable, and that year's share of the
+// sum.
+spec fn is_from(date: Date, by_year: [LogNum]) -> Bool {
+  by_year.get(date.last_year) == date.likelihood
+    and date.likelihood >= least_reliable
+    and date.likelihood.div(lognum.paired_sum(by_year)) returns share
+    and date.probability == share
+}
+
+spec fn Date.outranks(self, year: Int, likelihood: LogNum) -> Bool {
+  @likelihood > likelihood or (@likelihood == likelihood and @last_year < year)
+}
+
+spec fn is_in_order(dates: [Date]) -> Bool {
+  every j in 0..dates.size {
+    every i in 0..j { dates[i].outranks(dates[j].last_year, dates[j].likelihood) }
+  }
+}
+
+// A reliable year is only left out of a full list, in which every date outranks it.
+spec fn has_its_due(dates: [Date], count: Int, year: Int, likelihood: LogNum) -> Bool {
+  likelihood < least_reliable
+    or (any i in 0..dates.size { dates[i].last_year == year })
+    or (dates.size == count and every i in 0..count { dates[i].outranks(year, likelihood) })
 }

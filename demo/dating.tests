@@ -99,6 +99,24 @@ test "a sample whose likelihood is beyond the range gets no date" {
   expect rank(got, 3).is_empty()
 }
 
+// The package proves that such chances are trusted down to 2^40 times `smallest`, on any track.
+test "every likelihood that can be ranked is one that the package trusts" {
+  for climate, by_width in ring_chances {
+    expect by_width.all(chance => chance.add(missing_chances[climate]) <= lognum.from_steps(-3))
+  }
+
+  classes = for_each_class(class => class)
+  expect lognum.least_trusted(classes, classes, ring_chances, missing_chances) is some(least)
+    and least <= least_reliable
+}
+
+test "a year is ranked from 2^128 times the smallest number up" {
+  limit = lognum.smallest.mul(lognum.from_log2(128.0))
+  by_year = [limit.mul(lognum.from_steps(-1)), limit, lognum.smallest]
+  expect rank(by_year, 3).map(date => date.last_year) == [1]
+  expect rank(by_year, 0).is_empty()
+}
+
 // Short samples are often misdated, which shows whether the stated confidence can be trusted.
 test "the first date is right about as often as its probability says" {
   set_time_limit(120s)
