@@ -13,7 +13,7 @@ import cpu/simd512
 import ./gaussian { last_gap }
 import ./quick_log
 
-part convert, lanes, matching, slices, slide, strips, trust, proofs/strips
+part convert, lanes, matching, slices, slide, strips, trust, proofs/pairs, proofs/strips
 
 pub const steps_per_doubling = 1 << 16
 pub const max_steps = (1 << 31) - 1

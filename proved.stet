@@ -64,20 +64,6 @@ pub proof fn a_sum_of_two_is_within_its_error(a: LogNum, b: LogNum) {
   add_error.adding(a, b, 0)
 }
 
-pub proof fn only_zeros_sum_to_zero(terms: [LogNum]) {
-  claim (lognum.sum(terms) == zero) == terms.all(term => term == zero)
-
-  sum_error.paired_is_at_least_each(terms)
-  if terms.all(term => term == zero) { sum_error.zeros_sum_to_zero(terms) }
-}
-
-// If a sum wrapped round, it would be less than one of its terms.
-pub proof fn a_sum_is_at_least_each_term(terms: [LogNum]) {
-  claim terms.all(term => term <= lognum.sum(terms))
-
-  sum_error.paired_is_at_least_each(terms)
-}
-
 // The exact sum is within `sum_error_steps` of the answer, unless that has saturated.
 pub proof fn a_sum_of_any_size_is_within_its_error(terms: [LogNum]) {
   spec (answer, error) = (lognum.sum(terms), 5 * lognum.rounds_of_pairs(terms.size))

@@ -67,7 +67,13 @@ pub simd fn product(factors: [LogNum]) -> LogNum {
 pub fn sum(terms: [LogNum]) -> LogNum {
   decreases terms.size
   claim result == paired_sum(terms)
+  claim (result == zero) == terms.all(term => term == zero)
 
+  // If a sum wrapped round, it would be less than one of its terms.
+  claim terms.all(term => term <= result)
+
+  proof paired_is_at_least_each(terms)
+  proof if terms.all(term => term == zero) { zeros_sum_to_zero(terms) }
   if terms.size <= 2 * scratch_size { return sum_block(terms) }
   half = terms.size / 2
   sum(terms[..half]).add(sum(terms[half..]))
@@ -116,7 +122,7 @@ inline fn add_to(edit totals: [LogNum], terms: [LogNum]) {
   for i in 0..totals.size { totals[i] = add_in_lanes(totals[i], terms[i]) }
 }
 
-// What `sum` has to answer, one number at a time. proved.stet has what follows from it.
+// What `sum` has to answer, one number at a time. proved.stet has its error.
 pub spec fn paired_sum(terms: [LogNum]) -> LogNum {
   decreases terms.size
 
@@ -148,15 +154,4 @@ pub spec fn rounds_of_pairs(count: Int) -> Int {
   claim result >= 0
 
   if count <= 1 { 0 } else { 1 + rounds_of_pairs(count.ceil_div(2)) }
-}
-
-proof fn rounds_are_bit_width(count: Size) {
-  decreases count
-  claim rounds_of_pairs(count) == max(count - 1, 0).bit_width()
-
-  if count > 1 {
-    rounds_are_bit_width(count.ceil_div(2))
-    prove count.ceil_div(2) - 1 == (count - 1) / 2
-    prove (count - 1).bit_width() == 1 + ((count - 1) / 2).bit_width() by bits
-  }
 }

@@ -50,6 +50,7 @@ const least_reliable: LogNum = lognum.from_steps(128 * lognum.steps_per_doubling
 pub fn rank(by_year: [LogNum], count: Size) -> List<Date> {
   claim result.size == min(count, by_year.count(likelihood => likelihood >= least_reliable))
   claim every date in result { is_from(date, by_year) }
+  claim every date in result { lognum.zero < date.probability <= lognum.one }
   claim is_in_order(result)
   claim every year in 0..by_year.size { has_its_due(result, count, year, by_year[year]) }
 
@@ -58,6 +59,7 @@ pub fn rank(by_year: [LogNum], count: Size) -> List<Date> {
   for last_year, likelihood in by_year {
     invariant dates.size == min(count, by_year[..last_year].count(each => each >= least_reliable))
     invariant every date in dates { date.last_year < last_year and is_from(date, by_year) }
+    invariant every date in dates { lognum.zero < date.probability <= lognum.one }
     invariant is_in_order(dates)
     invariant every year in 0..last_year { has_its_due(dates, count, year, by_year[year]) }
 

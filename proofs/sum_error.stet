@@ -1,50 +1,8 @@
-// The size and the error of a sum of many terms, by induction on its rounds of pairs.
+// The error of a sum of many terms, by induction on its rounds of pairs.
 
 import ../exact { error_per_add, shifted, total }
 import ../lognum { LogNum, folded, folded_sum, largest, paired_sum, rounds_of_pairs, zero }
 import ./add_error { adding, near, shift_grows }
-
-pub proof fn paired_is_at_least_each(terms: [LogNum]) {
-  decreases terms.size
-  claim every i in 0..terms.size { terms[i] <= paired_sum(terms) }
-
-  if terms.size <= 1024 {
-    folded_is_at_least_each(terms)
-  } else {
-    spec half = terms.size / 2
-    paired_is_at_least_each(terms[..half])
-    paired_is_at_least_each(terms[half..])
-    prove paired_sum(terms[..half]) <= paired_sum(terms),
-      paired_sum(terms[half..]) <= paired_sum(terms)
-    prove every i in 0..half { terms[i] == terms[..half][i] }
-    prove every i in half..terms.size { terms[i] == terms[half..][i - half] }
-  }
-}
-
-proof fn folded_is_at_least_each(terms: [LogNum]) {
-  decreases terms.size
-  claim every i in 0..terms.size { terms[i] <= folded_sum(terms) }
-
-  if terms.size > 1 {
-    spec kept = folded(terms).size
-    folded_is_at_least_each(folded(terms))
-    prove every i in 0..kept { terms[i] <= folded(terms)[i] }
-    prove every i in kept..terms.size { terms[i] <= folded(terms)[i - kept] }
-  }
-}
-
-pub proof fn zeros_sum_to_zero(terms: [LogNum]) {
-  require every i in 0..terms.size { terms[i] == zero }
-  decreases terms.size
-  claim paired_sum(terms) == zero
-
-  if terms.size > 1024 {
-    zeros_sum_to_zero(terms[..terms.size / 2])
-    zeros_sum_to_zero(terms[terms.size / 2..])
-  } else if terms.size > 1 {
-    zeros_sum_to_zero(folded(terms))
-  }
-}
 
 pub proof fn rounds_grow(few: Int, many: Int) {
   require 0 <= few <= many
@@ -102,7 +60,7 @@ proof fn folded_is_close(terms: [LogNum], shift: Int) {
     prove rounds_of_pairs(sums.size) == rounds - 1
     folded_is_close(sums, shift - error_per_add)
     folded_is_close(sums, shift + error_per_add)
-    folded_is_at_least_each(sums)
+    lognum.folded_is_at_least_each(sums)
     one_round_is_close(terms, shift, sums.size)
     prove sums[..sums.size] == sums
     prove total(terms, shift)
