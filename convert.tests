@@ -61,6 +61,18 @@ test "numbers print with five digits" {
   expect "{smallest} {largest}" == "7.0649e-9865 1.4154e9864"
 }
 
+test "any number prints as its first five digits" (x: LogNum) {
+  if x.steps() is some(steps) {
+    printed = "{x}"
+    (digits, rest) = printed.cut('e')
+    (mantissa, exponent) = (try digits.to_float(), try (try rest).to_int())
+    expect digits.size == 6 and 1.0 <= mantissa < 10.0
+    expected = 10.0.pow(F64(steps) / 65_536.0 * 2.0.log10() - F64(exponent))
+    expect mantissa.is_near(expected, 0.000_050_001)
+    expect x.log10().is_near(F64(steps) / 65_536.0 * 2.0.log10(), 1e-11)
+  }
+}
+
 // A tenth is stored as 0.09999987, whose digits round up to 10.0000.
 test "printing carries into the exponent" {
   expect from_f64(0.1).steps() == -217_706

@@ -1,5 +1,7 @@
 import math
 import random
+import sim
+import tasks
 import ./plain
 
 // Returns numbers that are close enough for their sums to use the table, mixed with zeros and with
@@ -28,6 +30,28 @@ test "slices give the same bits as one number at a time" (seed: u32, count: u8, 
 
   add_scaled(edit out, b, factor)
   expect out == List.filled_by(count, i => a[i].add(b[i]).add(b[i].mul(factor)))
+}
+
+test "slices of different sizes panic, and aren't cut to fit" {
+  sim.allow_panics(1)
+  (call, size) = (each(0..5), each(1, 3))
+  has_returned = tasks.isolated(() => {
+    var out = [one, one]
+    other = List.filled(size, one)
+    match call {
+      0 => mul_each(edit out, other, [one, one])
+      1 => mul_each(edit out, [one, one], other)
+      2 => add_each(edit out, other, [one, one])
+      3 => add_each(edit out, [one, one], other)
+      else => add_scaled(edit out, other, one)
+    }
+
+    true
+  }) catch _ {
+    false
+  }
+
+  expect not has_returned
 }
 
 test "a product is exact even if a part of it is out of range" {

@@ -30,6 +30,15 @@ for cores in 1 4; do
   test "$(cksum < "$dir/season")" = '3887282275 34468'
 done
 
+# The first timber is beyond the range, and the master is found to be too short for the second while
+# the first is still being dated.
+for cores in 1 4; do
+  code=0
+  STET_CORES=$cores "$dir/timber" --rings 9000 --years 9040 --samples 8 2> "$dir/log" || code=$?
+  test "$code" = 1
+  grep -F 'beyond the range' "$dir/log"
+done
+
 # Most machines have no AVX-512, and run other instructions.
 stet build demo/main.stet --no-avx512 -o "$dir/narrow"
 timeout 60 "$dir/narrow" --years 8000 --samples 400 | cmp - "$dir/season"
