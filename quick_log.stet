@@ -77,10 +77,7 @@ pub proof fn estimates_grow(low: Int, high: Int) {
   spec (first, last) = (low >> offset_bits, high >> offset_bits)
   heights_grow(first, first + 1)
   heights_grow(last, last + 1)
-  if first < last {
-    heights_grow(first + 1, last)
-    prove estimate(low) <= heights[first + 1], heights[last] <= estimate(high)
-  }
+  if first < last { heights_grow(first + 1, last) }
 }
 
 proof fn heights_grow(low: Int, high: Int) {

@@ -57,10 +57,13 @@ fn slide_by_symbols(
     invariant every used in 0..count { states[used] == matching.state(at, used) }
     invariant ends.size == at, every i in 0..at { ends[i] == matching.ending(i) }
 
+    // Each symbol's chances are already in the pattern's order.
     prove every i in 0..count { in_order[symbol][i] == matching.match_chance(at, i) }
     mul_each(edit next[1..], states[..count], in_order[symbol])
     ends.push(next[count])
     add_scaled(edit next[1..count], states[1..count], skipped[symbol])
+
+    // The two calls together take one step of the recurrence.
     prove every used in 1..count {
       next[used]
         == either(states[used - 1], in_order[symbol][used - 1], states[used], skipped[symbol])

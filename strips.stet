@@ -44,12 +44,7 @@ fn slide_in_strips(
 
   skips = try factors_of(skipped)
   var matches = List<List<Factor>>()
-  for symbol, by_item in matched {
-    invariant matches.size == symbol, every i in 0..symbol { matches[i].size == matched[i].size }
-    invariant every i in 0..symbol { are_logs_of(matches[i], matched[i]) }
-
-    matches.push(try factors_of(by_item))
-  }
+  for by_item in matched { matches.push(try factors_of(by_item)) }
 
   var table = List<Ratios>.filled(skips.size, [[0; lane_count]; most_rows])
 
@@ -59,7 +54,8 @@ fn slide_in_strips(
   last = pattern.size - 1
   while done < last {
     decreases last - done
-    invariant done <= last, column.size == track.size, table.size == skips.size
+
+    // Each strip takes the column from one state of the pattern to a later one.
     invariant is_column(matching, column, done)
 
     count = min(last - done, strip_size)
@@ -73,11 +69,8 @@ fn slide_in_strips(
 
   last_matches = matched.map(by_item => by_item[pattern[last]])
   for at, symbol in track {
-    invariant column.size == track.size
     invariant every i in 0..at { column[i] == matching.ending(i) }
-    invariant every i in at..track.size { column[i] == matching.state(i, last) }
 
-    prove last_matches[symbol] == matching.match_chance(at, last)
     column[at] = column[at].mul(last_matches[symbol])
   }
 
@@ -89,12 +82,7 @@ fn factors_of(chances: [LogNum]) -> List<Factor>? {
   claim if result is some(found) { are_logs_of(found, chances) }
 
   var factors = List<Factor>()
-  for at, chance in chances {
-    invariant are_logs_of(factors, chances[..at])
-
-    factors.push(try Factor.of(chance.log()))
-  }
-
+  for chance in chances { factors.push(try Factor.of(chance.log())) }
   factors
 }
 
@@ -114,10 +102,6 @@ fn lay_out(edit table: [Ratios], items: [u8], matches: [List<Factor>], skips: [F
     }
 
     for k in 0..lane_count {
-      invariant every i in 0..j {
-        every n in 0..lane_count { in_rows[i][n] == item_at(items, i, n) }
-      }
-
       invariant every n in 0..k { in_rows[j][n] == item_at(items, j, n) }
 
       in_rows[j][k] = items[min(k * height + j, items.size - 1)]
@@ -125,15 +109,12 @@ fn lay_out(edit table: [Ratios], items: [u8], matches: [List<Factor>], skips: [F
   }
 
   for symbol in 0..table.size {
-    invariant every i in 0..symbol { is_laid_out(table[i], items, matches[i], skips[i]) }
-
     (by_item, skip) = (matches[symbol][..], skips[symbol])
     edit ratios = table[symbol]
     for j in 0..height {
       invariant every i in 0..j { is_row_laid_out(ratios[i], i, items, by_item, skip) }
 
       for k in 0..lane_count {
-        invariant every i in 0..j { is_row_laid_out(ratios[i], i, items, by_item, skip) }
         invariant every n in 0..k { ratios[j][n] == by_item[in_rows[j][n]] - skip }
 
         ratios[j][k] = by_item[in_rows[j][k]] - skip
@@ -204,7 +185,8 @@ inline fn run_inside(
 
   if not rows.all(row => row.all(log => log.abs() <= safe_steps)) { return 0 }
 
-  // The invariants are what lets the build drop the overflow guards from the innermost loop.
+  // The invariants about bounds are what lets the build drop the overflow guards from the innermost
+  // loop. Those about `run` are for the claim.
   var at: Size = 0, scale = 0
   while at < track.size {
     decreases track.size - at
@@ -299,8 +281,6 @@ inline fn run_anywhere(
     column[at] = number(rows[last.row][last.lane])
     var before = [i32(0); lane_count]
     for k in 0..lane_count {
-      invariant every i in 0..k { before[i] == run.before(at, 0, i).log() }
-
       before[k] = if k == 0 { entering } else { bottom[k - 1] }
     }
 

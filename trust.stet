@@ -57,12 +57,7 @@ fn best_match(pattern: [u8], by_item: [LogNum]) -> LogNum {
   claim result == best_of(pattern, by_item)
 
   var best = zero
-  for at, item in pattern {
-    invariant best == best_of(pattern[..at], by_item)
-
-    best = max(best, by_item[item])
-  }
-
+  for item in pattern { best = max(best, by_item[item]) }
   best
 }
 

@@ -57,9 +57,7 @@ pub fn rank(by_year: [LogNum], count: Size) -> List<Date> {
   total = lognum.sum(by_year)
   var dates = List<Date>()
   for last_year, likelihood in by_year {
-    invariant dates.size == min(count, by_year[..last_year].count(each => each >= least_reliable))
     invariant every date in dates { date.last_year < last_year and is_from(date, by_year) }
-    invariant every date in dates { lognum.zero < date.probability <= lognum.one }
     invariant is_in_order(dates)
     invariant every year in 0..last_year { has_its_due(dates, count, year, by_year[year]) }
 
@@ -70,13 +68,8 @@ pub fn rank(by_year: [LogNum], count: Size) -> List<Date> {
 
     probability = likelihood.div(total) catch _ { panic("the total includes this likelihood") }
     at = dates.partition_point(date => date.likelihood >= likelihood)
-    spec before = dates
     dates.insert(at, Date { last_year, likelihood, probability })
     dates.truncate(count)
-    prove at < dates.size, dates[at].last_year == last_year
-    prove every i in 0..before.size {
-      if i < at { dates[i] == before[i] } else { i + 1 == count or dates[i + 1] == before[i] }
-    }
   }
 
   dates

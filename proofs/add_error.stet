@@ -36,10 +36,10 @@ fn try_every_gap() -> Survey {
   step = Drop(8)
   var smaller = Drop(0), rise = 0, over = Drop(error_per_add), under = Drop(0)
   for gap in 0..last_gap + 1 {
-    invariant every tried in 0..gap { is_always_close(tried) }
+    // The drops lead to the smaller term, and down from each end of the allowed error.
     invariant smaller.eighths == 8 * gap, 0 <= rise <= 65_536
-    invariant over.eighths == 8 * rise + error_per_add,
-      under.eighths == max(8 * rise - error_per_add, 0)
+    invariant over.eighths == 8 * rise + error_per_add
+    invariant under.eighths == max(8 * rise - error_per_add, 0)
 
     if correction(u32(gap)) != rise {
       rise = correction(u32(gap))
@@ -93,8 +93,6 @@ proof fn ratios_cancel(total: Int, term: Int, limit: Int, up: Int, down: Int) {
 proof fn surveyed(done: Survey, at: Int, gap: Int) {
   require done.passed, -3 * near / 2 <= at <= 3 * near / 2, 0 <= gap <= last_gap
   claim is_close(at, gap, correction(u32(gap)))
-
-  prove is_always_close(gap)
 }
 
 // A term that's 2^18 times smaller than another adds no more than the error of one addition.
@@ -124,8 +122,6 @@ pub proof fn adding(a: LogNum, b: LogNum, shift: Int) {
       worth_grows(at - error_per_add, at)
     }
 
-    prove is_close(at, gap, rise)
-    prove total == worth(at) + worth(at - 8 * gap)
     worth_grows(
       8 * lognum.saturated(max(x, y) + rise) + shift - error_per_add,
       at + 8 * rise - error_per_add,

@@ -39,9 +39,6 @@ fn try_every_tie() -> Survey {
   one_step = Drop(8)
   var tie = Drop(4)
   for steps in 0..65_536 {
-    invariant every tried in 0..steps { is_split(tried) }
-    invariant tie.eighths == 8 * steps + 4
-
     // The tie's mantissa is between these two positions.
     if tie.low < unit / 2 or tie.high < unit / 2 { return Survey { passed: false } }
     below = Int(i128(unit) * position_count / tie.high) - position_count
@@ -72,21 +69,11 @@ proof fn tie_is_split(steps: Int, tie: Drop, below: Int, above: Int) {
   spec (base, top) = (worth(0), worth(tie.eighths))
   use_drop(tie, tie.eighths)
   prove (position_count + below) * (unit * base) <= (position_count + below) * (tie.high * top)
-  prove ((position_count + below) * tie.high) * top <= (unit * position_count) * top
-  prove (position_count + below) * base <= top * position_count
   prove (position_count + above) * (unit * base) >= (position_count + above) * (tie.low * top)
-  prove ((position_count + above) * tie.low) * top >= (unit * position_count) * top
   prove (position_count + above) * base >= top * position_count
   prove every position in 0..position_count { is_on_its_side(steps, position) } by {
     if position <= above { estimates_grow(position, above) }
     if position >= below { estimates_grow(below, position) }
-    prove if position > above {
-      (position_count + position) * base >= (position_count + above) * base
-    }
-
-    prove if position < below {
-      (position_count + position + 1) * base <= (position_count + below) * base
-    }
   }
 }
 
@@ -107,9 +94,6 @@ pub proof fn is_nearest(bits: u64, found: Int) {
   claim worth(8 * steps - 4) << 52 <= mantissa * worth(0) <= worth(8 * steps + 4) << 52
 
   spec position = bits % (1 << 52) / 1024
-  prove 0 <= steps <= 65_536
-  prove 1024 * (position_count + position) * worth(0) <= mantissa * worth(0)
-  prove mantissa * worth(0) <= 1024 * (position_count + position + 1) * worth(0)
   if steps > 0 { surveyed(survey, steps - 1, position) } else { worth_grows(-4, 0) }
   if steps < 65_536 { surveyed(survey, steps, position) } else { use_drop(past_two, doubling + 4) }
 }

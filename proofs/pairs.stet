@@ -12,10 +12,6 @@ proof fn paired_is_at_least_each(terms: [LogNum]) {
     spec half = terms.size / 2
     paired_is_at_least_each(terms[..half])
     paired_is_at_least_each(terms[half..])
-    prove paired_sum(terms[..half]) <= paired_sum(terms),
-      paired_sum(terms[half..]) <= paired_sum(terms)
-    prove every i in 0..half { terms[i] == terms[..half][i] }
-    prove every i in half..terms.size { terms[i] == terms[half..][i - half] }
   }
 }
 
@@ -23,12 +19,7 @@ pub proof fn folded_is_at_least_each(terms: [LogNum]) {
   decreases terms.size
   claim every i in 0..terms.size { terms[i] <= folded_sum(terms) }
 
-  if terms.size > 1 {
-    spec kept = folded(terms).size
-    folded_is_at_least_each(folded(terms))
-    prove every i in 0..kept { terms[i] <= folded(terms)[i] }
-    prove every i in kept..terms.size { terms[i] <= folded(terms)[i - kept] }
-  }
+  if terms.size > 1 { folded_is_at_least_each(folded(terms)) }
 }
 
 proof fn zeros_sum_to_zero(terms: [LogNum]) {
@@ -48,9 +39,5 @@ proof fn rounds_are_bit_width(count: Size) {
   decreases count
   claim rounds_of_pairs(count) == max(count - 1, 0).bit_width()
 
-  if count > 1 {
-    rounds_are_bit_width(count.ceil_div(2))
-    prove count.ceil_div(2) - 1 == (count - 1) / 2
-    prove (count - 1).bit_width() == 1 + ((count - 1) / 2).bit_width() by bits
-  }
+  if count > 1 { rounds_are_bit_width(count.ceil_div(2)) }
 }

@@ -16,13 +16,6 @@ pub proof fn worth_grows(low: Int, high: Int) {
 proof fn one_eighth_down(at: Int) {
   require -horizon < at <= horizon
   claim worth(at - 1) * unit == worth(at) * fall
-
-  spec up = Int(unit).power(horizon + at - 1)
-  spec down = Int(fall).power(horizon - at)
-  prove Int(unit).power(horizon + at) == unit * up
-  prove Int(fall).power(horizon - (at - 1)) == fall * down
-  prove worth(at) == unit * (up * down)
-  prove worth(at - 1) == fall * (up * down)
 }
 
 // Whether going down `eighths` from `at` leaves between low / unit and high / unit of a worth.
@@ -43,10 +36,7 @@ pub fn Drop.new(eighths: Size) -> Drop {
   decreases eighths
 
   if eighths == 0 { return Drop { eighths, low: unit, high: unit } }
-  if eighths == 1 {
-    prove every at in 1 - horizon..=horizon { leaves(at, 1, fall, fall) } by { one_eighth_down(at) }
-    return Drop { eighths, low: fall, high: fall }
-  }
+  if eighths == 1 { return Drop { eighths, low: fall, high: fall } }
 
   half = Drop(eighths / 2)
   half.then(half).then(Drop(eighths % 2))
@@ -59,8 +49,6 @@ pub fn Drop.then(self, next: Drop) -> Drop {
   high = Int((i128(@high) * next.high + (unit - 1)) >> 62)
   eighths = @eighths + next.eighths
   prove every at in eighths - horizon..=horizon { leaves(at, eighths, low, high) } by {
-    prove leaves(at, @eighths, @low, @high)
-    prove leaves(at - @eighths, next.eighths, next.low, next.high)
     bounds_multiply(worth(at), worth(at - @eighths), worth(at - eighths), @low, next.low, low)
     bounds_multiply(-worth(at), -worth(at - @eighths), -worth(at - eighths), @high, next.high, high)
   }
@@ -74,7 +62,6 @@ proof fn bounds_multiply(top: Int, middle: Int, bottom: Int, first: Int, second:
   claim both * top <= unit * bottom
 
   prove second * (first * top) <= second * (unit * middle)
-  prove (both * unit) * top <= (first * second) * top
 }
 
 // The claim on a Drop, for one place.

@@ -27,8 +27,6 @@ spec fn is_chance_at(matching: Matching, at: Int, chance: LogNum) -> Bool {
 proof fn rise_covers(matching: Matching, at: Int, chance: LogNum) {
   require at >= 0, is_chance_at(matching, at, chance)
   claim if chance.steps() is some(steps) { matching.rise(at) + steps < matching.rise(at + 1) }
-
-  prove chance <= matching.best_chance(at).add(matching.skip_chance(at))
 }
 
 // Nor do a match and a skip together, even if both products saturate.
@@ -45,14 +43,12 @@ proof fn rise_covers_both(matching: Matching, at: Int, item: Int, base: Int, sma
   spec (chance, best, skip) =
     (matching.match_chance(at, item), matching.best_chance(at), matching.skip_chance(at))
   spec top = base + 8 * matching.rise(at + 1) - 19
-  prove chance <= best
   if chance.steps() is some(low) and best.steps() is some(high) {
     worth_grows(8 * low + from, 8 * high + from)
   }
 
   adding(best, skip, from)
   if best.add(skip).steps() is some(gain) { worth_grows(8 * gain + from + error_per_add, top) }
-  prove shifted(chance, from) + shifted(skip, from) <= worth(top)
   is_negligible(top, small)
   is_negligible(top + error_per_add, small)
 }
@@ -81,11 +77,8 @@ proof fn states_stay_under_rise(matching: Matching, at: Int, used: Int) {
     spec (chance, skip) = (matching.match_chance(at - 1, used - 1), matching.skip_chance(at - 1))
     spec (before, here) = (matching.state(at - 1, used - 1), matching.state(at - 1, used))
     spec (from, to) = (8 * matching.rise(at - 1), 8 * matching.rise(at))
-    highest_rise_covers(matching, at - 1, at)
     states_stay_under_rise(matching, at - 1, used - 1)
     states_stay_under_rise(matching, at - 1, used)
-    multiplying(before, chance, 0)
-    multiplying(here, skip, 0)
     if before.steps() is some(a) and chance.steps() is some(b) {
       worth_grows(8 * (a + b), 8 * b + from)
     }
@@ -96,8 +89,6 @@ proof fn states_stay_under_rise(matching: Matching, at: Int, used: Int) {
 
     rise_covers_both(matching, at - 1, used - 1, 0, bottom)
     adding(before.mul(chance), here.mul(skip), 0)
-    prove matching.state(at, used) == before.mul(chance).add(here.mul(skip))
-    prove shifted(matching.state(at, used), -error_per_add) <= worth(to - 9)
     if matching.state(at, used).steps() is some(steps) and 8 * steps > to {
       worth_grows(to - 9, 8 * steps - error_per_add)
     }
@@ -141,7 +132,6 @@ proof fn product_is_close(matching: Matching, at: Int, used: Int, chance: LogNum
   if chance.steps() is some(steps) { state_is_close(matching, at, used, shift + 8 * steps) }
   states_stay_under_rise(matching, at, used)
   rise_covers(matching, at, chance)
-  prove matching.state(at, used).mul(chance) != lognum.largest
   multiplying(matching.state(at, used), chance, shift)
 }
 
@@ -154,8 +144,6 @@ proof fn state_is_close(matching: Matching, at: Int, used: Int, shift: Int) {
   recurrence(matching, at, used, shift - error_per_add * at)
   recurrence(matching, at, used, shift + error_per_add * at)
   if used == 0 {
-    prove matching.state(at, used) == one
-    prove error_per_add * at <= near
     worth_grows(shift - error_per_add * at, shift)
     worth_grows(shift, shift + error_per_add * at)
   } else if at > 0 {
@@ -164,14 +152,11 @@ proof fn state_is_close(matching: Matching, at: Int, used: Int, shift: Int) {
       (matching.state(at - 1, used - 1).mul(chance), matching.state(at - 1, used).mul(skip))
     spec (lower, higher) = (shift - error_per_add, shift + error_per_add)
     prove matching.state(at, used) == moved.add(stayed), chance <= matching.best_chance(at - 1)
-    highest_rise_covers(matching, at - 1, at)
     states_stay_under_rise(matching, at, used)
 
     product_is_close(matching, at - 1, used - 1, chance, lower)
     product_is_close(matching, at - 1, used, skip, lower)
     adding(moved, stayed, lower)
-    prove reached(matching, at, used, shift - error_per_add * at)
-      <= shifted(moved.add(stayed), shift)
 
     product_is_close(matching, at - 1, used - 1, chance, higher)
     product_is_close(matching, at - 1, used, skip, higher)
@@ -198,7 +183,6 @@ pub proof fn ending_is_close(matching: Matching, at: Int) {
   spec last = matching.pattern.size - 1
   spec chance = matching.match_chance(at, last)
   highest_rises_grow(matching, at + 1, matching.track.size)
-  prove chance <= matching.best_chance(at)
   one_symbol_on(matching, at, last, true, 0)
   product_is_close(matching, at, last, chance, error - error_per_add)
   shift_grows(ending, error - error_per_add, error)
@@ -206,7 +190,6 @@ pub proof fn ending_is_close(matching: Matching, at: Int) {
       and steps >= highest + 40 * 65_536 - max_steps
       and chance.steps() is some(lift) {
     highest_rise_covers(matching, at + 1, matching.track.size)
-    rise_covers(matching, at, chance)
     product_is_close(matching, at, last, chance, error_per_add - error)
 
     // The last symbol has no addition, so its share of the error is left for the noise.
@@ -240,11 +223,5 @@ pub proof fn small_chances_never_rise(matching: Matching, at: Int) {
   decreases at
   claim matching.rise(at) == 0, matching.highest_rise(at) == 0
 
-  if at > 0 {
-    small_chances_never_rise(matching, at - 1)
-    prove if matching.best_chance(at - 1) == zero { matching.match_chance(at - 1, 0) == zero }
-    prove any item in 0..matching.pattern.size {
-      matching.match_chance(at - 1, item) == matching.best_chance(at - 1)
-    }
-  }
+  if at > 0 { small_chances_never_rise(matching, at - 1) }
 }

@@ -78,11 +78,6 @@ proof fn lanes_take_a_step(run: Run, at: Int, j: Int, k: Int, before: i32, here:
   require next == log_of(add_in_lanes(moved, mul_in_lanes(number(here), number(skip))))
 
   claim next == run.cell(at + 1, j, k).log()
-
-  prove moved == run.before(at, j, k).mul(run.match_chance(at, j, k))
-  spec stayed = mul_in_lanes(number(here), number(skip))
-  prove stayed == run.cell(at, j, k).mul(run.skip_chance(at))
-  prove add_in_lanes(moved, stayed) == moved.add(stayed)
 }
 
 // Away from the ends of the range, it makes no difference that every state is divided by the skips.
@@ -107,11 +102,6 @@ proof fn scaling_changes_nothing(
   require next == max(moved, here) + gaussian.correction(u32((moved - here).abs()))
 
   claim next + scale + skip == run.cell(at + 1, j, k).log()
-
-  prove run.before(at, j, k).mul(run.match_chance(at, j, k)) == from_steps(moved + scale + skip)
-  prove run.cell(at, j, k).mul(run.skip_chance(at)) == from_steps(here + scale + skip)
-  prove from_steps(moved + scale + skip).add(from_steps(here + scale + skip)).log()
-    == next + scale + skip
 }
 
 // A block that starts where the whole run has got to carries it `done` symbols further.
@@ -147,11 +137,6 @@ proof fn block_continues(
 
   prove every i in at..at + done { column[i] == whole.cell(i, last.row, last.lane) } by {
     same_cells(whole, block, at, i - at, last.row, last.lane)
-    prove column[i] == column[at..end][i - at]
-  }
-
-  prove every i in at + done..end { column[i] == whole.entering[i] } by {
-    prove column[i] == column[at..end][i - at]
   }
 }
 
@@ -170,9 +155,6 @@ proof fn same_cells(whole: Run, block: Run, from: Int, at: Int, j: Int, k: Int) 
     same_cells(whole, block, from, at - 1, j, k)
     same_cells(whole, block, from, at - 1, j - 1, k)
     same_cells(whole, block, from, at - 1, whole.start.size - 1, k - 1)
-    prove block.before(at - 1, j, k) == whole.before(from + at - 1, j, k)
-    prove block.match_chance(at - 1, j, k) == whole.match_chance(from + at - 1, j, k)
-    prove block.skip_chance(at - 1) == whole.skip_chance(from + at - 1)
   }
 }
 
@@ -270,7 +252,6 @@ proof fn strip_follows_pattern(
 
   claim is_column(matching, column, done + count)
 
-  prove every at in 0..end - done { run.skip_chance(at) == matching.skip_chance(done + at) }
   prove every at in 0..end - done {
     every j in 0..height_of(count) {
       every k in 0..lane_count {
@@ -281,17 +262,12 @@ proof fn strip_follows_pattern(
       }
     }
   } by {
-    spec symbol = matching.track[done + at]
     spec item = matching.pattern[done + place_of(count, j, k)]
     prove item_at(items, j, k) == item
-    prove item < matching.matched[symbol].size
-    prove is_row_laid_out(table[symbol][j], j, items, matches[symbol], skips[symbol])
-    prove table[symbol][j][k] + skips[symbol] == matching.matched[symbol][item].log()
   }
 
   prove every at in done..end { column[at] == matching.state(at, done + count) } by {
     cell_is_state(matching, run, done, count, at - done, last.row, last.lane)
-    prove column[at] == column[done..end][at - done]
   }
 }
 
@@ -335,9 +311,5 @@ proof fn cell_is_state(
     } else if k > 0 {
       cell_is_state(matching, run, done, count, at - 1, height_of(count) - 1, k - 1)
     }
-
-    prove run.before(at - 1, j, k) == matching.state(done + at - 1, done + place)
-    prove run.match_chance(at - 1, j, k) == matching.match_chance(done + at - 1, done + place)
-    prove run.skip_chance(at - 1) == matching.skip_chance(done + at - 1)
   }
 }

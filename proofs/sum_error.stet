@@ -34,7 +34,6 @@ pub proof fn paired_is_close(terms: [LogNum], shift: Int) {
     spec (a, b) = (paired_sum(left), paired_sum(right))
     spec error = error_per_add * (rounds - 1)
     spec left_error = error_per_add * rounds_of_pairs(left.size)
-    prove rounds_of_pairs(right.size) == rounds - 1
     rounds_grow(left.size, right.size)
     paired_is_close(left, shift)
     paired_is_close(right, shift)
@@ -42,8 +41,6 @@ pub proof fn paired_is_close(terms: [LogNum], shift: Int) {
     shift_grows(a, shift + left_error, shift + error)
     adding(a, b, shift - error)
     adding(a, b, shift + error)
-    prove a <= a.add(b), b <= a.add(b)
-    prove total(terms, shift) == total(left, shift) + total(right, shift)
   }
 }
 
@@ -57,17 +54,10 @@ proof fn folded_is_close(terms: [LogNum], shift: Int) {
 
   if terms.size > 1 {
     spec sums = folded(terms)
-    prove rounds_of_pairs(sums.size) == rounds - 1
     folded_is_close(sums, shift - error_per_add)
     folded_is_close(sums, shift + error_per_add)
     lognum.folded_is_at_least_each(sums)
     one_round_is_close(terms, shift, sums.size)
-    prove sums[..sums.size] == sums
-    prove total(terms, shift)
-      == total(terms[..sums.size], shift) + total(terms[sums.size..terms.size], shift)
-    prove if folded_sum(sums) != largest {
-      every i in 0..sums.size { sums[i] != largest }
-    }
   }
 }
 
@@ -89,17 +79,6 @@ proof fn one_round_is_close(terms: [LogNum], shift: Int, count: Int) {
     spec at = count - 1
     spec partner = terms.get(sums.size + at) else zero
     one_round_is_close(terms, shift, at)
-    prove sums[at] == terms[at].add(partner)
     adding(terms[at], partner, shift)
-    one_more(sums, 0, at, shift - error_per_add)
-    one_more(sums, 0, at, shift + error_per_add)
-    one_more(terms, 0, at, shift)
-    if sums.size + at < terms.size { one_more(terms, sums.size, sums.size + at, shift) }
   }
-}
-
-proof fn one_more(terms: [LogNum], from: Int, at: Int, shift: Int) {
-  require 0 <= from <= at < terms.size
-  claim total(terms[from..at + 1], shift)
-    == total(terms[from..at], shift) + shifted(terms[at], shift)
 }

@@ -10,9 +10,6 @@ pub proof fn each_is_listed_once(way: [Bool], at: Int, used: Int) {
 
   if way.size > 0 {
     spec earlier = way[..way.size - 1]
-    prove way == earlier + [way[way.size - 1]]
-    prove way.count_of(true) == earlier.count_of(true) + if way[way.size - 1] { 1 } else { 0 }
-    prove if way[0] { way.count_of(true) > 0 }
     if at > 0 and used > 0 {
       each_is_listed_once(earlier, at - 1, used - 1)
       each_is_listed_once(earlier, at - 1, used)
@@ -33,8 +30,6 @@ proof fn count_followed(starts: [[Bool]], is_match: Bool, way: [Bool]) {
   if starts.last() is some(start) {
     spec rest = starts[..starts.size - 1]
     count_followed(rest, is_match, way)
-    prove followed_by(starts, is_match) == followed_by(rest, is_match) + [start + [is_match]]
-    prove (start + [is_match] == way) == (way.last() == is_match and way[..way.size - 1] == start)
   }
 }
 
@@ -86,8 +81,6 @@ pub proof fn one_symbol_on(matching: Matching, at: Int, used: Int, is_match: Boo
       }
   } by {
     each_is_listed_once(way, at, used)
-    prove way.count_of(true) == used
-    prove (way + [is_match])[..way.size] == way
   }
 }
 
@@ -100,12 +93,8 @@ pub proof fn zeros_agree(matching: Matching, at: Int, used: Int, shift: Int) {
   recurrence(matching, at, used, shift)
   if at > 0 and used > 0 {
     spec (chance, skip) = (matching.match_chance(at - 1, used - 1), matching.skip_chance(at - 1))
-    spec (moved, stayed) =
-      (matching.state(at - 1, used - 1).mul(chance), matching.state(at - 1, used).mul(skip))
     if chance.steps() is some(steps) { zeros_agree(matching, at - 1, used - 1, shift + 8 * steps) }
     if skip.steps() is some(steps) { zeros_agree(matching, at - 1, used, shift + 8 * steps) }
-    prove matching.state(at, used) == moved.add(stayed)
-    prove (moved.add(stayed) == zero) == (moved == zero and stayed == zero)
   }
 }
 
