@@ -2,6 +2,7 @@
 
 ## Open questions about the spec
 - SPEC.md says that a product beyond the range saturates. We read that as holding at both ends, so a product that's too small stops at the smallest positive value and doesn't become zero. Zero then always means "impossible".
+- SPEC.md doesn't say what a long calculation should give once a value inside it has saturated. In `slide`, rule 2 holds for each product and sum, and rule 5 then fixes the answer, which may be far from the truth without being at an end of the range. We kept those bits, and added `least_trusted` for callers to check them by. Should `slide` refuse such answers itself?
 - SPEC.md doesn't say what dividing by zero gives. It fails.
 
 ## Rules that must always hold
@@ -11,6 +12,7 @@
 4. Adding zero changes nothing, and multiplying by zero gives zero.
 5. Working on a whole slice, or with `slide`, gives the same bits as working on one number at a time.
 6. A date's likelihood counts every way that rings could be missing, and counts each way once.
+7. An answer from `slide` that's at least `least_trusted` is within the stated error, and the demo ranks no other.
 
 ## Other rules that a user would notice
 - Converting refuses a negative number, NaN and infinity. A finite logarithm beyond the range saturates, and a logarithm of minus infinity is zero.

@@ -27,12 +27,14 @@ A `LogNum` is zero, or lies between 7.06e-9865 (`smallest`) and 1.42e9864 (`larg
 | `product(xs)` | The product of a slice | 0 |
 | `sum(xs)` | The sum of a slice | 0.625 × log2(size) rounded up, as `sum_error_steps` says |
 | `mul_each`, `add_each`, `add_scaled` | a × b, a + b or total + term × factor, along slices of one size | As for single numbers |
-| `slide(track, pattern, matched, skipped)` | The likelihood that a pattern ends at each symbol of a track, summed over every way of skipping symbols | 0.625 for each symbol up to there |
+| `slide(track, pattern, matched, skipped)` | The likelihood that a pattern ends at each symbol of a track, summed over every way of skipping symbols | 0.625 for each symbol up to there, from `least_trusted` up |
+| `least_trusted`, with the same arguments | The least of those likelihoods that's sure to be within that error, or none | |
 | `from_f64`, `from_ln`, `from_log2` | The nearest number | 0.5 |
 | `to_f64`, `ln`, `log2`, `log10` | A float. `to_f64` gives none if an F64 can't hold it | The float's own rounding |
 | `from_steps`, `steps`, `from_bits`, `bits` | The exact logarithm, or the stored bits | 0 |
 
-- **A result beyond the range stops at `smallest` or `largest`,** and the errors above don't apply to it. `is_saturated()` tells you, but later operations treat those as ordinary values.
+- **A product, quotient, sum or conversion beyond the range stops at `smallest` or `largest`,** and the errors above don't apply to it. `is_saturated()` tells you, but later operations treat those as ordinary values.
+- **Check `slide`'s answers against `least_trusted`, and not by `is_saturated()`.** A likelihood can saturate partway and then move again, so one that's truly 1e-10762 can come back as 6.1e-9864. An answer below the limit may be far too large. If the limit is none, any answer may be wrong either way. Zero is always exact. The limit is 2^40 × `smallest`, or about 7.8e-9853, if each symbol's chances of a match and of a skip add up to at most 0.9999. Larger chances raise it by the worst case, so on a long track it can rule out answers that happen to be right.
 - **Add many terms with `sum`.** A running total gains error with each `add`, and ignores any term under about 1/190,000 of itself.
 - **Use the slice calls for independent numbers.** `mul` and `add` are tuned for chains, where each result waits for the last. Your own loop of them isn't vectorized, and slows down further if zeros, or terms over 2^18 apart, come at random.
 
@@ -69,18 +71,41 @@ These are from a shared 4-core x86-64 server with AVX-512, where times vary by a
     stet build bench/caller.stet -o tmp/caller && tmp/caller
 
 ## What's proved
-For all inputs (lognum.stet, gaussian.stet, slices.stet and proved.stet):
+For all inputs, by the claims on each function and the laws in proved.stet. "Exact" means the integer arithmetic in exact.stet, which never rounds, and whose doubling is proved to be 2 to twelve digits. It starts from the stored numbers, so it leaves out the error of converting them.
+
+**Single numbers and slices**
 - `mul`, `div` and `product` are exact in range, and stop at the nearer end beyond it. A product is zero only if a factor is, and `div` fails only for a divisor of zero.
 - Adding zero changes nothing, and multiplying by zero gives zero.
-- `add` gives at least its larger term and at most double that, so it never wraps. The order of its terms doesn't matter, and its correction depends only on their ratio.
-- `mul_each`, `add_each` and `add_scaled` give the same bits as single numbers do.
+- `add` is within 0.625 of a step of the exact sum, and `sum` is within `sum_error_steps` of it for any number of terms. If either gives `largest`, the exact sum may be any amount higher.
+- `add` gives at least its larger term and at most double that, in either order. `sum` gives at least each term, and is zero just when they all are. So neither wraps.
+- `mul_each`, `add_each` and `add_scaled` give the same bits as single numbers do. So does `sum`, adding in rounds of pairs.
 - Numbers compare as their logarithms do, and come back unchanged from their bits, which are the logarithm in two's complement.
-- Nothing in `slide` overflows or reads out of bounds. Its answers are only tested.
+
+**Sliding**
+- Both ways of running `slide` give the same bits as the forward algorithm on one number at a time (matching.stet), even where it saturates. Nothing in them overflows or reads out of bounds.
+- The exact likelihood counts every way of skipping, and each way once. An answer is zero just when that is.
+- If `least_trusted` gives a limit, an answer at or above it is within the stated error of the exact likelihood, and no answer is too small by more than that error.
+- The limit is 2^40 × `smallest` if each match and skip `add` up to at least three steps under one.
+
+**Converting**
+- `from_f64` refuses just NaN, negative numbers and infinity, and `from_log2` and `from_ln` refuse just NaN and plus infinity, each with the right reason. Only 0, or a logarithm of minus infinity, becomes zero.
+- `from_log2` and `from_ln` are within 0.50001 of a step in range, and stop at the nearer end beyond it.
+- Where `from_f64` uses its table, it gives the nearest number. Which floats those are, and the answer for the rest, are only tested.
+- `to_f64` never turns a positive number into 0, a subnormal or infinity.
+
+**The demo**
+- Its likelihoods are `slide`'s, for the model's stored chances.
+- `rank` gives the likeliest years in order, with the earlier first in a tie. It gives as many as were asked for, if that many are at least 2^128 × `smallest`, and none below that. Each has its own likelihood and its share of their `sum`, which is never over 1.
+
+The proofs of `add`'s error and of the table for floats each rest on a constant that the compiler works out, by trying every gap or every tie. The code that tries them is proved.
 
 ## What's only tested
-- The error of `add`, against F64 arithmetic, at each of the 1.2 million ratios up to 2^19. Beyond 2^18, the correction is proved to be 0.
-- The error of `sum`, on generated slices, and conversions and printing.
-- That `add`, `sum`, `from_f64` and `slide` give the same bits as the plain versions in plain.tests. That covers every gap for `add`, floats beside every tie for `from_f64`, and both ends of the range for `slide`.
-- The demo. Its likelihoods are compared with a list of every pattern of missing rings for short samples, and with F64 logarithms for a thousand rings. Its output is compared on one core and on four.
+- `from_f64` on subnormals, and on the 1 float in 300 that's too near a tie for the table. Those go through std's `log2`.
+- The values that `to_f64`, `ln`, `log2` and `log10` give, when `to_f64` gives none, and printing.
+- That a larger term never makes `add` give less.
+- That the vector instructions which a build chooses give these bits. test/full_size.sh runs them with and without AVX-512.
+- The demo's model of growth, that its chances keep `least_trusted` under `rank`'s limit, and what it prints. Its likelihoods are compared with a list of every pattern of missing rings for short samples, and with F64 logarithms for a thousand rings. Its output, and which problem it reports, are compared on one core and on four.
 
-That slices have matching sizes is checked at run time, as is that `slide` has a pattern and a chance for each symbol and item. A mismatch panics.
+Tests also compare the arithmetic with floats, and with the plain versions in plain.tests, which pin the bits of `add`'s table.
+
+That slices have matching sizes is checked at run time, as is that `slide` and `least_trusted` have a pattern and a chance for each symbol and item. A mismatch panics.

@@ -121,7 +121,7 @@ pub fn LogNum.div(self, divisor: LogNum) -> LogNum fails DivisionByZero {
 
 // Returns the sum to within `add_error_steps`, or `largest` if it's beyond the range.
 pub inline fn LogNum.add(self, other: LogNum) -> LogNum {
-  // The correction depends on the gap alone, so a test of every gap covers every pair of numbers.
+  // The correction depends on the gap alone, so proved.stet gets its error by trying every gap.
   claim if @steps() is some(a) and other.steps() is some(b) {
     result.steps() is some(steps)
       and steps == saturated(max(a, b) + gaussian.correction(u32((a - b).abs())))
