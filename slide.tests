@@ -71,3 +71,11 @@ test "a match or a skip can be impossible" {
   matched: List<List<LogNum>> = [[one, zero], [zero, one]]
   expect slide([0, 1, 1, 0, 1], [0, 1], matched, [zero, zero]) == [zero, one, zero, zero, one]
 }
+
+// Working out every state for every symbol would take this far past a test's time limit.
+test "a zero chance doesn't slow down a pattern that's nearly as long as its track" {
+  pattern = List.filled_by(100_000, i => u8(i % 2))
+  matched: List<List<LogNum>> = [[one, zero], [zero, one]]
+  ends = slide(pattern + [0, 1], pattern, matched, [zero, zero])
+  expect ends[..99_999].all(end => end == zero) and ends[99_999..] == [one, zero, one]
+}
