@@ -18,6 +18,9 @@ grep -F 'beyond the range' "$dir/log"
 stet build bench/main.stet -o "$dir/bench"
 timeout 60 "$dir/bench"
 
+stet build bench/slide.stet -o "$dir/slide"
+timeout 60 "$dir/slide"
+
 # These checksums, and the season's dates, are from the plain version of the package.
 stet build bench/caller.stet -o "$dir/caller"
 timeout 60 "$dir/caller" > "$dir/times"
