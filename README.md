@@ -65,10 +65,11 @@ These are from a shared 4-core x86-64 server with AVX-512, where times vary by a
 | A sum along slices | 0.5 to 0.7 ns, against 2 ns in a loop of `add` |
 | `from_f64` | Under 4 ns |
 
-`slide` is fastest when every chance is between 2^-64 and 2^64, and takes about three times as long if one isn't, or is zero. To time your own machine:
+`slide`'s time grows with the pattern's size times the number of places where it fits in the track, so a pattern that's nearly as long as its track is quick. It's fastest when every chance is between 2^-64 and 2^64. If one isn't, or is zero, it takes up to about three times as long, and 4 bytes for each item of the pattern and each row of `matched`. To time your own machine:
 
     stet build bench/main.stet -o tmp/bench && tmp/bench
     stet build bench/caller.stet -o tmp/caller && tmp/caller
+    stet build bench/slide.stet -o tmp/slide && tmp/slide
 
 ## What's proved
 For all inputs, by the claims on each function and the laws in proved.stet. "Exact" means the integer arithmetic in exact.stet, which never rounds, and whose doubling is proved to be 2 to twelve digits. It starts from the stored numbers, so it leaves out the error of converting them.

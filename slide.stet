@@ -41,30 +41,36 @@ fn slide_by_symbols(
   matched: [List<LogNum>],
   skipped: [LogNum],
 ) -> List<LogNum> {
-  proved require is_covered(track, pattern, matched, skipped)
+  proved require is_covered(track, pattern, matched, skipped), pattern.size <= track.size
   spec matching = Matching { track, pattern, matched, skipped }
   claim matching.is_answer(result)
 
   count = pattern.size
+  spare = track.size - count
   in_order = matched.map(by_item => pattern.map(item => by_item[item]))
 
-  // states[i] is the likelihood that the pattern's first i items are used up so far.
+  // states[i] is the likelihood that the pattern's first i items are used up so far. That's only
+  // kept up where the rest of the pattern still fits, since nothing else reaches an answer.
   var states = List.filled(count + 1, zero)
   states[0] = one
   var next = copy states, ends = List<LogNum>()
   for at, symbol in track {
     invariant states.size == count + 1, next.size == count + 1, next[0] == one, states[0] == one
-    invariant every used in 0..count { states[used] == matching.state(at, used) }
+    invariant every used in max(at - spare, 0)..count { states[used] == matching.state(at, used) }
+    invariant every used in at + 1..=count { states[used] == zero and next[used] == zero }
     invariant ends.size == at, every i in 0..at { ends[i] == matching.ending(i) }
+
+    // This symbol can only match the items from `first` up to `end`. Later states are still zero.
+    (first, end) = (max(at - spare, 0), min(at + 1, count))
 
     // Each symbol's chances are already in the pattern's order.
     prove every i in 0..count { in_order[symbol][i] == matching.match_chance(at, i) }
-    mul_each(edit next[1..], states[..count], in_order[symbol])
+    mul_each(edit next[first + 1..end + 1], states[first..end], in_order[symbol][first..end])
     ends.push(next[count])
-    add_scaled(edit next[1..count], states[1..count], skipped[symbol])
+    add_scaled(edit next[first + 1..end], states[first + 1..end], skipped[symbol])
 
     // The two calls together take one step of the recurrence.
-    prove every used in 1..count {
+    prove every used in first + 1..count {
       next[used]
         == either(states[used - 1], in_order[symbol][used - 1], states[used], skipped[symbol])
     }
