@@ -1,4 +1,6 @@
 import random
+import sim
+import tasks
 import ./plain
 
 // Slides a random pattern along a random track, with chances from `low` to `high` doublings, and
@@ -78,4 +80,30 @@ test "a zero chance doesn't slow down a pattern that's nearly as long as its tra
   matched: List<List<LogNum>> = [[one, zero], [zero, one]]
   ends = slide(pattern + [0, 1], pattern, matched, [zero, zero])
   expect ends[..99_999].all(end => end == zero) and ends[99_999..] == [one, zero, one]
+}
+
+test "an empty pattern, or a symbol or an item that has no chance, panics" {
+  sim.allow_panics(1)
+  (is_slide, mistake) = (each(true, false), each(0..5))
+  track: List<u8> = if mistake == 1 { [0, 1] } else { [0, 0] }
+  pattern: List<u8> = match mistake {
+    2 => []
+    3 => [1, 0]
+    else => [0]
+  }
+
+  skipped = List.filled(if mistake == 4 { 2 } else { 1 }, half)
+  has_returned = tasks.isolated(() => {
+    if is_slide {
+      _ = slide(track, pattern, [[half]], skipped)
+    } else {
+      _ = least_trusted(track, pattern, [[half]], skipped)
+    }
+
+    true
+  }) catch _ {
+    false
+  }
+
+  expect has_returned == (mistake == 0)
 }
