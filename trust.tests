@@ -87,3 +87,23 @@ test "a trusted likelihood is within the stated error" (
   (symbols, items) = (track.map(bit => u8(bit)), pattern.map(bit => u8(bit)) + [u8(1)])
   _ = count_trusted(symbols, items, [copy table[..2], copy table[2..4]], table[4..])
 }
+
+// README.md warns of this case and the next.
+test "where skips cost nothing, a trusted likelihood stalls as a running total does" {
+  set_time_limit(120s)
+  track = List.filled(1_000_000, u8(0))
+  matched: List<List<LogNum>> = [[from_f64(1e-6)]]
+  ends = slide(track, [0, 0], matched, [one])
+
+  // These are truly 1e-7 and 1e-6, to five digits.
+  expect "{ends[100_000]} {ends[999_999]}" == "9.5587e-8 2.0105e-7"
+  expect least_trusted(track, [0, 0], matched, [one]) is some(least) and least <= ends[999_999]
+}
+
+test "chances above one rule out even a short pattern's answers on a long track" {
+  (track, pattern) = (List.filled(20_000, u8(0)), List.filled(10, u8(0)))
+  matched: List<List<LogNum>> = [[from_f64(3.6)]]
+  skipped = [from_f64(0.01)]
+  expect slide(track, pattern, matched, skipped).all(end => end < from_f64(1e6))
+  expect least_trusted(track, pattern, matched, skipped) is none
+}
