@@ -3,6 +3,8 @@
 ## Open questions about the spec
 - SPEC.md says that a product beyond the range saturates. We read that as holding at both ends, so a product that's too small stops at the smallest positive value and doesn't become zero. Zero then always means "impossible".
 - SPEC.md doesn't say what a long calculation should give once a value inside it has saturated. In `slide`, rule 2 holds for each product and sum, and rule 5 then fixes the answer, which may be far from the truth without being at an end of the range. We kept those bits, and added `least_trusted` for callers to check them by. Should `slide` refuse such answers itself?
+- SPEC.md asks for a stated error, and doesn't say how small. `slide`'s grows with the track, and where a skip's chance is near one, a trusted answer can be five times too small after a million symbols. A wider running total would mend that, but would break rule 5 and cost speed. Do callers need such chances on such tracks?
+- `least_trusted` takes no account of the pattern's size, so with chances above one, such as odds, it vouches for nothing on a long track, even where no value comes near an end of the range. A limit that used the pattern's size would need a new proof. Should odds be supported?
 - SPEC.md doesn't say what dividing by zero gives. It fails.
 
 ## Rules that must always hold

@@ -29,12 +29,13 @@ A `LogNum` is zero, or lies between 7.06e-9865 (`smallest`) and 1.42e9864 (`larg
 | `mul_each`, `add_each`, `add_scaled` | a × b, a + b or total + term × factor, along slices of one size | As for single numbers |
 | `slide(track, pattern, matched, skipped)` | The likelihood that a pattern ends at each symbol of a track, summed over every way of skipping symbols | 0.625 for each symbol up to there, from `least_trusted` up |
 | `least_trusted`, with the same arguments | The least of those likelihoods that's sure to be within that error, or none | |
-| `from_f64`, `from_ln`, `from_log2` | The nearest number | 0.5 |
+| `from_f64`, `from_ln`, `from_log2` | The nearest number, or either neighbor if it's all but a tie | 0.50001 |
 | `to_f64`, `ln`, `log2`, `log10` | A float. `to_f64` gives none if an F64 can't hold it | The float's own rounding |
 | `from_steps`, `steps`, `from_bits`, `bits` | The exact logarithm, or the stored bits | 0 |
 
 - **A product, quotient, sum or conversion beyond the range stops at `smallest` or `largest`,** and the errors above don't apply to it. `is_saturated()` tells you, but later operations treat those as ordinary values.
-- **Check `slide`'s answers against `least_trusted`, and not by `is_saturated()`.** A likelihood can saturate partway and then move again, so one that's truly 1e-10762 can come back as 6.1e-9864. An answer below the limit may be far too large. If the limit is none, any answer may be wrong either way. Zero is always exact. The limit is 2^40 × `smallest`, or about 7.8e-9853, if each symbol's chances of a match and of a skip add up to at most 0.9999. Larger chances raise it by the worst case, so on a long track it can rule out answers that happen to be right.
+- **Check `slide`'s answers against `least_trusted`, and not by `is_saturated()`.** A likelihood can saturate partway and then move again, so one that's truly 1e-10762 can come back as 6.1e-9864. An answer below the limit may be far too large. If the limit is none, any answer may be wrong either way. Zero is always exact. The limit is 2^40 × `smallest`, or about 7.8e-9853, if each symbol's chances of a match and of a skip add up to at most 0.9999. Larger chances raise it by the worst case, however short the pattern is, so it can rule out answers that are right. With odds of 3.6 for a match, it's none on a track of 20,000.
+- **On a long track, `slide`'s stated error is wide.** It's 3.4% at the 5,000th symbol, and a factor of 740 at the millionth. The demo's skips are rare, and its errors measure about 0.05%. But where a skip's chance is near one, `slide` keeps a running total that loses small terms, and `least_trusted` doesn't warn of that. With a chance of one, an answer can be 4% too small after 100,000 symbols, and five times too small after a million.
 - **Add many terms with `sum`.** A running total gains error with each `add`, and ignores any term under about 1/190,000 of itself.
 - **Use the slice calls for independent numbers.** `mul` and `add` are tuned for chains, where each result waits for the last. Your own loop of them isn't vectorized, and slows down further if zeros, or terms over 2^18 apart, come at random.
 
@@ -96,7 +97,7 @@ For all inputs, by the claims on each function and the laws in proved.stet. "Exa
 
 **The demo**
 - Its likelihoods are `slide`'s, for the model's stored chances.
-- `rank` gives the likeliest years in order, with the earlier first in a tie. It gives as many as were asked for, if that many are at least 2^128 × `smallest`, and none below that. Each has its own likelihood and its share of their `sum`, which is never over 1.
+- `rank` gives the likeliest years in order, with the earlier first in a tie. It gives as many as were asked for, if that many are at least 2^128 × `smallest`, and none below that. Each has its own likelihood and its share of the `sum` over all years. No share is over 1.
 
 The proofs of `add`'s error and of the table for floats each rest on a constant that the compiler works out, by trying every gap or every tie. The code that tries them is proved.
 
@@ -104,6 +105,7 @@ The proofs of `add`'s error and of the table for floats each rest on a constant 
 - `from_f64` on subnormals, and on the 1 float in 300 that's too near a tie for the table. Those go through std's `log2`.
 - The values that `to_f64`, `ln`, `log2` and `log10` give, when `to_f64` gives none, and printing.
 - That a larger term never makes `add` give less.
+- How `slide`'s time grows, which bench/slide.stet checks.
 - That the vector instructions which a build chooses give these bits. test/full_size.sh runs them with and without AVX-512.
 - The demo's model of growth, that its chances keep `least_trusted` under `rank`'s limit, and what it prints. Its likelihoods are compared with a list of every pattern of missing rings for short samples, and with F64 logarithms for a thousand rings. Its output, and which problem it reports, are compared on one core and on four.
 

@@ -23,7 +23,8 @@ InvalidNumber is Shown {
   }
 }
 
-// Returns the number that's nearest to x. Every finite F64 that isn't negative is in range.
+// Returns the number that's nearest to x, or either neighbor if it's all but a tie. Every finite
+// F64 that isn't negative is in range.
 pub inline fn from_f64(x: F64) -> LogNum fails InvalidNumber {
   claim if x.is_nan() {
     fails :not_a_number

@@ -8,7 +8,8 @@ part of lognum
 // skipping is summed over, by two products and a sum for each symbol and item.
 //
 // An answer that went through a saturated value needn't be saturated itself. `least_trusted` says
-// which answers are within the stated error.
+// which answers are within the stated error. That error is 0.625 of a step for each symbol so far,
+// and real errors grow with the track too if a skip's chance is near one.
 pub fn slide(
   track: [u8],
   pattern: [u8],
