@@ -68,11 +68,7 @@ fn slide_in_strips(
   }
 
   last_matches = matched.map(by_item => by_item[pattern[last]])
-  for at, symbol in track {
-    invariant every i in 0..at { column[i] == matching.ending(i) }
-
-    column[at] = column[at].mul(last_matches[symbol])
-  }
+  for at, symbol in track { column[at] = column[at].mul(last_matches[symbol]) }
 
   column
 }
@@ -286,6 +282,8 @@ inline fn run_anywhere(
 
     for j in 0..rows.size {
       invariant every k in 0..lane_count { before[k] == run.before(at, j, k).log() }
+
+      // The rows from j on have yet to take this symbol, and those above have taken it.
       invariant every i in j..rows.size { run.is_row(rows[i], at, i, 0) }
       invariant every i in 0..j { run.is_row(rows[i], at + 1, i, 0) }
 

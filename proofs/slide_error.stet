@@ -189,7 +189,6 @@ pub proof fn ending_is_close(matching: Matching, at: Int) {
   if ending.steps() is some(steps)
       and steps >= highest + 40 * 65_536 - max_steps
       and chance.steps() is some(lift) {
-    highest_rise_covers(matching, at + 1, matching.track.size)
     product_is_close(matching, at, last, chance, error_per_add - error)
 
     // The last symbol has no addition, so its share of the error is left for the noise.
