@@ -62,7 +62,10 @@ test "nor is one that large chances lift all the way back to the middle of the r
 
 test "nothing is trusted if a likelihood could have stopped at the top and fallen again" {
   matched: List<List<LogNum>> = [[from_log2(20_000.0), from_log2(-20_000.0)]]
-  expect not slide([0, 0, 0], [0, 0, 1], matched, [zero])[2].is_saturated()
+
+  // It's truly 2^20000.
+  last = slide([0, 0, 0], [0, 0, 1], matched, [zero])[2]
+  expect last.log2().is_near(12_768.0, 0.001) and not last.is_saturated()
   expect least_trusted([0, 0, 0], [0, 0, 1], matched, [zero]) is none
 }
 
@@ -71,8 +74,14 @@ test "only the chances that the track and the pattern use raise the limit" {
   skipped = [from_f64(0.25), zero]
   expect least_trusted([0, 0, 0], [0], matched, skipped) == smallest.mul(from_log2(40.0))
   expect least_trusted([], [1], matched, skipped) == smallest.mul(from_log2(40.0))
-  expect least_trusted([1, 1, 0], [0], matched, skipped)
+  expect least_trusted([1, 1, 0], [0, 0], matched, skipped)
     == smallest.mul(from_steps(60 * 65_536 + 6))
+
+  // One item gives the lower bound, of 2^10 / (1 − 0.25), whatever an unused symbol's chances are.
+  least = least_trusted([1, 1, 0], [0], matched, skipped) else panic("there's a limit")
+  room = (F64(-rise_slack) / 65_536.0).exp2() - 0.25
+  expect least.div(smallest).log2().is_near(50.0 - room.log2(), 0.00002)
+  expect least_trusted([1, 1, 0], [0], matched + [[largest, largest]], skipped + [largest]) == least
 }
 
 // Chances of up to 2^±8192 reach both ends of the range within a few symbols.
@@ -88,7 +97,7 @@ test "a trusted likelihood is within the stated error" (
   _ = count_trusted(symbols, items, [copy table[..2], copy table[2..4]], table[4..])
 }
 
-// README.md warns of this case and the next.
+// README.md warns of this case.
 test "where skips cost nothing, a trusted likelihood stalls as a running total does" {
   set_time_limit(120s)
   track = List.filled(1_000_000, u8(0))
@@ -100,10 +109,87 @@ test "where skips cost nothing, a trusted likelihood stalls as a running total d
   expect least_trusted(track, [0, 0], matched, [one]) is some(least) and least <= ends[999_999]
 }
 
-test "chances above one rule out even a short pattern's answers on a long track" {
-  (track, pattern) = (List.filled(20_000, u8(0)), List.filled(10, u8(0)))
+fn zeros(size: Size) -> List<u8> { List.filled(size, u8(0)) }
+
+test "odds are trusted on a long track" {
+  set_time_limit(120s)
+  (track, pattern) = (zeros(20_000), zeros(10))
   matched: List<List<LogNum>> = [[from_f64(3.6)]]
   skipped = [from_f64(0.01)]
-  expect slide(track, pattern, matched, skipped).all(end => end < from_f64(1e6))
-  expect least_trusted(track, pattern, matched, skipped) is none
+  ends = slide(track, pattern, matched, skipped)
+  expect ends[..9].all(end => end == zero)
+  expect ends[9..].all(end => 18.0 < end.log2() < 19.0)
+  expect least_trusted(track, pattern, matched, skipped) is some(least)
+    and least.log2() <= -32_701.0
+  expect count_trusted(track, pattern, matched, skipped) == 19_991
+}
+
+test "so are odds that depend on the symbol and the item" {
+  set_time_limit(120s)
+  track = List.filled_by(20_000, at => u8(at % 4))
+  pattern = track[..50]
+  var matched = List.filled(4, List.filled(4, from_f64(0.13)))
+  for symbol, edit by_item in matched { by_item[symbol] = from_f64(3.6) }
+  skipped = List.filled(4, from_f64(0.01))
+  expect slide(track, pattern, matched, skipped).all(end => end == zero or 67.0 < end.log2() < 93.0)
+  expect least_trusted(track, pattern, matched, skipped) is some(least)
+    and least.log2() <= -32_626.0
+  expect count_trusted(track, pattern, matched, skipped) == 19_951
+}
+
+test "so are a match and a skip that only pass one together" {
+  set_time_limit(120s)
+  (track, pattern) = (zeros(100_000), zeros(10))
+  matched: List<List<LogNum>> = [[from_f64(0.9)]]
+  skipped = [from_f64(0.5)]
+  expect slide(track, pattern, matched, skipped)[99_999].log2().exp2().is_near(178.5, 0.05)
+  expect least_trusted(track, pattern, matched, skipped) is some(least)
+    and least.log2() <= -32_711.0
+  expect count_trusted(track, pattern, matched, skipped) == 99_991
+}
+
+test "a likelihood that odds lifted from the bottom is under the limit on a long track" {
+  set_time_limit(120s)
+  (track, pattern) = (zeros(5000), zeros(40) + List.filled(20, u8(1)))
+  matched: List<List<LogNum>> = [[from_log2(-1000.0), from_log2(100.0)]]
+  skipped = [from_f64(0.01)]
+  ends = slide(track, pattern, matched, skipped)
+  least = least_trusted(track, pattern, matched, skipped) else panic("there's a limit")
+  expect ends[4999].log2().is_near(-30_767.0, 1.0)
+  expect (wide_slide(track, pattern, matched, skipped)[4999] / 65_536.0).is_near(-37_999.0, 1.0)
+  expect least.log2() <= -26_718.0 and ends.all(end => end < least)
+}
+
+test "nothing is trusted if skips alone reach the top" {
+  expect least_trusted(zeros(40_000), [0, 0], [[from_f64(0.5)]], [from_f64(2.0)]) is none
+}
+
+test "ordinary chances have the lowest limit on a long track" {
+  expect least_trusted(zeros(20_000), zeros(10), [[from_f64(0.5)]], [from_f64(0.25)])
+    == smallest.mul(from_log2(40.0))
+}
+
+test "the limit is under its ceiling, up to the longest pattern that has one" {
+  set_time_limit(120s)
+  (odds, skip) = (each(0.0, 0.099, 0.1, 0.99, 1.0, 3.6, 1e300), each(0.0, 1e-9, 0.01, 0.5, 0.9))
+  growth = max(1.01 * odds / (1.0 - skip), 1.0).log2()
+  size = each(1, (32_000.0 / growth).floor().to_int_clamped(1, 20_000))
+  expect least_trusted(zeros(40_000), zeros(size), [[from_f64(odds)]], [from_f64(skip)])
+      is some(least)
+    and least.log2() <= 48.0 + F64(size) * growth + smallest.log2()
+}
+
+// The track is long enough for the pattern to set the limit. Matches of up to 2^±16384 reach both
+// ends of the range, and skips come as near as a step to one.
+test "a likelihood that's trusted for its short pattern is within the stated error" (
+  cycle: [Bool; 7],
+  pattern: [Bool; 6],
+  logs: [i8; 4],
+  skips: [u8; 2],
+  scale: u8,
+) {
+  table = logs.map(log => from_steps(Int(log) << (if log < 0 { 23 } else { scale % 22 })))
+  (symbols, items) = (List.filled_by(100, at => u8(cycle[at % 7])), pattern.map(bit => u8(bit)))
+  skipped = skips.map(skip => from_steps(-(1 << (skip % 31))))
+  _ = count_trusted(symbols, items, [copy table[..2], copy table[2..]], skipped)
 }
