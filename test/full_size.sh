@@ -21,6 +21,9 @@ timeout 60 "$dir/bench"
 stet build bench/slide.stet -o "$dir/slide"
 timeout 60 "$dir/slide"
 
+stet build bench/trust.stet -o "$dir/trust"
+timeout 60 "$dir/trust"
+
 # These checksums, and the season's dates, are from the plain version of the package.
 stet build bench/caller.stet -o "$dir/caller"
 timeout 60 "$dir/caller" > "$dir/times"
