@@ -157,6 +157,8 @@ pub spec fn Matching.top_skip(self, at: Int) -> LogNum {
   if at <= 0 { zero } else { max(@top_skip(at - 1), @skip_chance(at - 1)) }
 }
 
+pub spec fn Matching.room(self) -> Steps? { room_beside(@top_skip(@track.size)) }
+
 pub spec fn Matching.rise_per_item(self) -> Size? {
   item_rise(@top_match(@track.size), @top_skip(@track.size))
 }
