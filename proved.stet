@@ -2,6 +2,7 @@
 import ./exact { doubling, shifted, worth }
 import ./lognum { LogNum, Matching, Steps, largest, one, zero }
 import ./proofs/add_error
+import ./proofs/ceiling
 import ./proofs/float_error
 import ./proofs/slide_error
 import ./proofs/sum_error
@@ -168,4 +169,36 @@ pub fn ordinary_chances_are_trusted_almost_to_the_bottom(
   least = lognum.least_trusted(track, pattern, matched, skipped)
   proof if are_ordinary { slide_error.small_chances_never_rise(matching, track.size) }
   least
+}
+
+// Nor does a long track stop it from trusting odds. Say that no match's chance is over M, and no
+// skip's is over s, which is at most 0.9. `growth` is the logarithm of G = max(1.01 × M / (1 −
+// s), 1) in steps, and may be rounded down. Then the limit is at most 2^40 × G^n × `smallest`.
+pub fn odds_are_trusted_on_a_track_of_any_length(
+  track: [u8],
+  pattern: [u8],
+  matched: [List<LogNum>],
+  skipped: [LogNum],
+  most_match: LogNum,
+  most_skip: LogNum,
+  growth: Size,
+) -> LogNum? {
+  spec matching = Matching { track, pattern, matched, skipped }
+  spec above = 8 * (growth + 1)
+  spec are_covered = ceiling.has_chances_under(matching, most_match, most_skip)
+    and 10 * shifted(most_skip, 0) <= 9 * worth(0)
+    and 101 * shifted(most_match, 0) <= 100 * (worth(above) - shifted(most_skip, above))
+    and pattern.size * growth <= 32_000 * 65_536
+  claim if are_covered {
+    result is some(least)
+      and least.steps() is some(steps)
+      and steps <= 40 * 65_536 + pattern.size * growth - lognum.max_steps
+  }
+
+  limit = lognum.least_trusted(track, pattern, matched, skipped)
+  proof if are_covered {
+    ceiling.lift_is_under_ceiling(matching, most_match, most_skip, growth)
+  }
+
+  limit
 }
