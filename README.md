@@ -34,7 +34,10 @@ A `LogNum` is zero, or lies between 7.06e-9865 (`smallest`) and 1.42e9864 (`larg
 | `from_steps`, `steps`, `from_bits`, `bits` | The exact logarithm, or the stored bits | 0 |
 
 - **A product, quotient, sum or conversion beyond the range stops at `smallest` or `largest`,** and the errors above don't apply to it. `is_saturated()` tells you, but later operations treat those as ordinary values.
-- **Check `slide`'s answers against `least_trusted`, and not by `is_saturated()`.** A likelihood can saturate partway and then move again, so one that's truly 1e-10762 can come back as 6.1e-9864. An answer below the limit may be far too large. If the limit is none, any answer may be wrong either way. Zero is always exact. The limit is 2^40 × `smallest`, or about 7.8e-9853, if each symbol's chances of a match and of a skip add up to at most 0.9999. Larger chances raise it by the worst case, however short the pattern is, so it can rule out answers that are right. With odds of 3.6 for a match, it's none on a track of 20,000.
+- **Check `slide`'s answers against `least_trusted`, and not by `is_saturated()`.** A likelihood can saturate partway and then move again, so one that's truly 1e-10762 can come back as 6.1e-9864. An answer below the limit may be far too large. If the limit is none, any answer may be wrong either way. Zero is always exact. The limit is 2^40 × `smallest`, or about 7.8e-9853, if each symbol's chances of a match and of a skip add up to at most 0.9999. Larger chances raise it by the worst case, so it can rule out answers that are right.
+- **Chances may be odds, above one, on a track of any length.** Let M be the largest chance of a match and s the largest chance of a skip, among the symbols that the track uses and the items that the pattern uses. Let n be the pattern's size, and G be 1.01 × M / (1 − s), or 1 if that's less than 1.
+  - If s is at most 0.9 and G^n is at most 2^32000, there's always a limit, and it's at most 2^40 × G^n × `smallest`. With odds of 3.6 and skips at 0.01, it's under 1e-9846 for 10 items, and there's one for up to 17,000 items.
+  - The limit may still be none if s is over 0.9, or G^n is over 2^32000. It takes every item to match at M, so one huge chance can do that to a long pattern even where all the answers are right.
 - **On a long track, `slide`'s stated error is wide.** It's 3.4% at the 5,000th symbol, and a factor of 740 at the millionth. The demo's skips are rare, and its errors measure about 0.05%. But where a skip's chance is near one, `slide` keeps a running total that loses small terms, and `least_trusted` doesn't warn of that. With a chance of one, an answer can be 4% too small after 100,000 symbols, and five times too small after a million.
 - **Add many terms with `sum`.** A running total gains error with each `add`, and ignores any term under about 1/190,000 of itself.
 - **Use the slice calls for independent numbers.** `mul` and `add` are tuned for chains, where each result waits for the last. Your own loop of them isn't vectorized, and slows down further if zeros, or terms over 2^18 apart, come at random.
@@ -66,11 +69,12 @@ These are from a shared 4-core x86-64 server with AVX-512, where times vary by a
 | A sum along slices | 0.5 to 0.7 ns, against 2 ns in a loop of `add` |
 | `from_f64` | Under 4 ns |
 
-`slide`'s time grows with the pattern's size times the number of places where it fits in the track, so a pattern that's nearly as long as its track is quick. It's fastest when every chance is between 2^-64 and 2^64. If one isn't, or is zero, it takes up to about three times as long, and 4 bytes for each item of the pattern and each row of `matched`. To time your own machine:
+`slide`'s time grows with the pattern's size times the number of places where it fits in the track, so a pattern that's nearly as long as its track is quick. It's fastest when every chance is between 2^-64 and 2^64. If one isn't, or is zero, it takes up to about three times as long, and 4 bytes for each item of the pattern and each row of `matched`. `least_trusted` takes 1 or 2 ns for each symbol of the track, and about 1 ns for each item of the pattern and each row of `matched`. To time your own machine:
 
     stet build bench/main.stet -o tmp/bench && tmp/bench
     stet build bench/caller.stet -o tmp/caller && tmp/caller
     stet build bench/slide.stet -o tmp/slide && tmp/slide
+    stet build bench/trust.stet -o tmp/trust && tmp/trust
 
 ## What's proved
 For all inputs, by the claims on each function and the laws in proved.stet. "Exact" means the integer arithmetic in exact.stet, which never rounds, and whose doubling is proved to be 2 to twelve digits. It starts from the stored numbers, so it leaves out the error of converting them.
@@ -88,6 +92,7 @@ For all inputs, by the claims on each function and the laws in proved.stet. "Exa
 - The exact likelihood counts every way of skipping, and each way once. An answer is zero just when that is.
 - If `least_trusted` gives a limit, an answer at or above it is within the stated error of the exact likelihood, and no answer is too small by more than that error.
 - The limit is 2^40 × `smallest` if each match and skip `add` up to at least three steps under one.
+- If s is at most 0.9 and G^n is at most 2^32000, there's a limit of at most 2^40 × G^n × `smallest`, however long the track is.
 
 **Converting**
 - `from_f64` refuses just NaN, negative numbers and infinity, and `from_log2` and `from_ln` refuse just NaN and plus infinity, each with the right reason. Only 0, or a logarithm of minus infinity, becomes zero.
@@ -105,7 +110,7 @@ The proofs of `add`'s error and of the table for floats each rest on a constant 
 - `from_f64` on subnormals, and on the 1 float in 300 that's too near a tie for the table. Those go through std's `log2`.
 - The values that `to_f64`, `ln`, `log2` and `log10` give, when `to_f64` gives none, and printing.
 - That a larger term never makes `add` give less.
-- How `slide`'s time grows, which bench/slide.stet checks.
+- How the times of `slide` and `least_trusted` grow, which bench/slide.stet and bench/trust.stet check.
 - That the vector instructions which a build chooses give these bits. test/full_size.sh runs them with and without AVX-512.
 - The demo's model of growth, that its chances keep `least_trusted` under `rank`'s limit, and what it prints. Its likelihoods are compared with a list of every pattern of missing rings for short samples, and with F64 logarithms for a thousand rings. Its output, and which problem it reports, are compared on one core and on four.
 
