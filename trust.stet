@@ -88,7 +88,6 @@ fn room_beside(skip: LogNum) -> Steps? {
   if not leaves_slack(-max_steps, skip) { return none }
   var fits = -max_steps, too_much = 0
   while too_much - fits > 1 {
-    invariant -max_steps <= fits < too_much <= 0
     invariant leaves_slack(fits, skip), not leaves_slack(too_much, skip)
     decreases too_much - fits
 

@@ -83,7 +83,6 @@ pub proof fn lift_is_under_ceiling(
   nine_tenths_at_any_shift(most_skip, above)
   room_is_nearly_all(matching, most_skip, above)
   use_drop(lost, above)
-  lognum.highest_rise_covers(matching, 0, matching.track.size)
   if matching.room() is some(room) and most_match.steps() is some(steps) and steps > room + growth {
     worth_grows(8 * room + above, 8 * steps)
   }

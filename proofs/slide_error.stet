@@ -70,15 +70,10 @@ proof fn height_covers_inflow(matching: Matching, at: Int, item: Int, base: Int)
   spec (chance, skip) = (matching.match_chance(at, item), matching.skip_chance(at))
   spec (before, here) =
     (base + 8 * height(matching, at, item), base + 8 * height(matching, at, item + 1))
-  heights_stay_under_lift(matching, at, item)
-  heights_stay_under_lift(matching, at, item + 1)
   heights_stay_under_lift(matching, at + 1, item + 1)
-  prove chance <= matching.best_chance(at)
   if matching.rise_per_item() is some(steps) and matching.lift() == matching.pattern.size * steps {
     spec top_skip = matching.top_skip(matching.track.size)
     top_chances_cover(matching, at, matching.track.size)
-    prove here == before + 8 * steps, top == here - 19
-    prove matching.room() is not none
     if matching.room() is some(room) {
       sum_covers(chance, before, skip, here, lognum.from_steps(room), top_skip, top)
     }
@@ -129,8 +124,6 @@ proof fn height_covers_each(matching: Matching, at: Int, item: Int) {
   claim 0 <= before < max_steps, 0 <= here < max_steps, 0 <= next <= matching.lift()
 
   heights_stay_under_lift(matching, at, item)
-  heights_stay_under_lift(matching, at, item + 1)
-  heights_stay_under_lift(matching, at + 1, item + 1)
   height_covers_inflow(matching, at, item, 0)
   if matching.match_chance(at, item).steps() is some(steps) and before + steps >= next {
     worth_grows(8 * next - 19, 8 * (before + steps))
@@ -251,7 +244,6 @@ proof fn state_is_close(matching: Matching, at: Int, used: Int, shift: Int) {
     spec (moved, stayed) =
       (matching.state(at - 1, used - 1).mul(chance), matching.state(at - 1, used).mul(skip))
     spec (lower, higher) = (shift - error_per_add, shift + error_per_add)
-    prove matching.state(at, used) == moved.add(stayed)
     height_covers_each(matching, at - 1, used - 1)
     states_stay_under_height(matching, at, used)
 
