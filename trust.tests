@@ -192,4 +192,8 @@ test "a likelihood that's trusted for its short pattern is within the stated err
   (symbols, items) = (List.filled_by(100, at => u8(cycle[at % 7])), pattern.map(bit => u8(bit)))
   skipped = skips.map(skip => from_steps(-(1 << (skip % 31))))
   _ = count_trusted(symbols, items, [copy table[..2], copy table[2..]], skipped)
+
+  // The worst pattern sinks to the bottom at once, and has all its other items to rise again.
+  sinking = [table[..2] + [smallest], table[2..] + [smallest]]
+  _ = count_trusted(symbols, List.filled(2, u8(2)) + items, sinking, skipped)
 }
