@@ -4,7 +4,7 @@
 None.
 
 ## Rules that must always hold
-1. A product or a quotient of stored values is exact while it stays in range.
+1. A product or a quotient of stored values is exact while it stays in range. Dividing by zero fails.
 2. Beyond the range, a result stops at the nearer end. It never wraps round, and a product that's too small stops at `smallest`, so zero always means impossible.
 3. Every sum is within the stated error of the same sum done slowly at higher precision, however many terms it has.
 4. Adding zero changes nothing, and multiplying by zero gives zero.
@@ -16,7 +16,7 @@ None.
 ## Other rules that a user would notice
 - `slide` doesn't refuse untrusted answers. Callers check them by `least_trusted`.
 - `slide` keeps its stated error, also where a skip's chance is near one. Missing rings are rare, and the same bits at today's speed matter more than a narrower error. README.md's warning and its test stay.
-- `least_trusted` never exceeds the limit that the track's symbols give by themselves, whatever the pattern's size. Its time doesn't grow with the track's size times the pattern's.
+- `least_trusted` gives the lower of two limits, one that grows with the track and one that grows with the pattern, so a short track can have a limit where rule 8 promises none. Its time doesn't grow with the track's size times the pattern's.
 - Converting refuses a negative number, NaN and infinity. A finite logarithm beyond the range saturates, and a logarithm of minus infinity is zero.
 - A number prints with five significant digits and an exponent, as in `5.0000e-1`, and zero prints as `0`.
 - `bits` gives the logarithm in two's complement, with zero as 0x80000000. Users may save those, so they mustn't change.
