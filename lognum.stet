@@ -13,7 +13,17 @@ import cpu/simd512
 import ./gaussian { last_gap }
 import ./quick_log
 
-part convert, lanes, matching, slices, slide, strips, trust, proofs/pairs, proofs/strips
+part convert
+part lanes
+part likeliest
+part matching
+part slices
+part slide
+part strips
+part trellis
+part trust
+part proofs/pairs
+part proofs/strips
 
 pub const steps_per_doubling = 1 << 16
 pub const max_steps = (1 << 31) - 1

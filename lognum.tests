@@ -3,6 +3,10 @@ import ./plain
 const half = from_steps(-65_536)
 const two = from_steps(65_536)
 
+fn power(doublings: Int) -> LogNum { from_steps(doublings * 65_536) }
+
+fn zeros(size: Size) -> List<u8> { List.filled(size, u8(0)) }
+
 test "a product of a thousand tiny factors is exact" {
   var total = one
   for _ in 0..1000 { total = total.mul(from_steps(-1_234_567)) }

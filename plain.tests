@@ -69,3 +69,36 @@ pub fn slide(
 
   ends
 }
+
+// A possible way, with the logarithm of its exact product.
+pub data Listed { matches: List<Size>, skips: List<Size>, steps: Int }
+
+// Tries every set of places that the items could match at, as the bits of a number. So the ways
+// whose items match latest come last.
+pub fn possible_ways(
+  track: [u8],
+  pattern: [u8],
+  matched: [List<LogNum>],
+  skipped: [LogNum],
+  ending: Size,
+) -> List<Listed> {
+  var ways = List<Listed>()
+  for places in (1 << ending)..(2 << ending) {
+    if places.count_ones() != pattern.size { continue }
+    var way = Listed { matches: [], skips: [], steps: 0 }, chances = List<LogNum>()
+    for at in places.trailing_zeros()..=ending {
+      if ((places >> at) & 1) == 1 {
+        chances.push(matched[track[at]][pattern[way.matches.size]])
+        way.matches.push(at)
+      } else {
+        chances.push(skipped[track[at]])
+        way.skips.push(at)
+      }
+    }
+
+    way.steps = chances.filter_map(chance => chance.steps()).sum()
+    if not chances.has(zero) { ways.push(way) }
+  }
+
+  ways
+}

@@ -109,8 +109,6 @@ test "where skips cost nothing, a trusted likelihood stalls as a running total d
   expect least_trusted(track, [0, 0], matched, [one]) is some(least) and least <= ends[999_999]
 }
 
-fn zeros(size: Size) -> List<u8> { List.filled(size, u8(0)) }
-
 test "odds are trusted on a long track" {
   set_time_limit(120s)
   (track, pattern) = (zeros(20_000), zeros(10))

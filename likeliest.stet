@@ -1,0 +1,86 @@
+// The likeliest way to an ending, by the Viterbi algorithm.
+//
+// Ways compare by their exact products, which can be far beyond the range. So a state here is a
+// logarithm in an i128, which no track is long enough to overflow.
+
+part of lognum
+
+// The first item matches at `beginning`. From there to the ending, each place is in `skips`, which
+// are in order, or else matches the next item.
+pub data Way { beginning: Size, skips: List<Size>, likelihood: LogNum }
+
+// Stands for the logarithm of zero, and is below that of any product.
+const no_way: i128 = -(1 << 100)
+
+// Takes the arguments of a `slide`, and returns the likeliest way for the pattern's last item to
+// match at `ending`, or none if no way is possible. Of ways that tie, it's the one whose items
+// match latest.
+//
+// Its likelihood is the exact product of its chances, or the nearer end of the range if the whole
+// product is beyond that.
+pub fn likeliest_way(
+  track: [u8],
+  pattern: [u8],
+  matched: [List<LogNum>],
+  skipped: [LogNum],
+  ending: Int,
+) -> Way? {
+  require pattern.size >= 1, matched.size == skipped.size, 0 <= ending < track.size
+  require track.all(symbol => symbol < skipped.size)
+  require matched.all(by_item => pattern.all(item => item < by_item.size))
+
+  trellis = try trellis_to(track, pattern, matched, skipped, ending)
+  var kept: List<Column<i128>> = [Column { at: 0, states: [0] }]
+  total = exact_mul(trellis.pop_best(edit kept, ending).states[0], trellis.matches(ending)[0])
+  if total == no_way { return none }
+
+  var at: Size = ending, used: Size = pattern.size - 1, skips = List<Size>()
+  while used > 0 {
+    at -= 1
+    (states, i) = (trellis.pop_best(edit kept, at).states, used - 1 - trellis.first(at))
+    moved = exact_mul(states[i], trellis.matches(at)[i])
+    stayed = if used > at { no_way } else { exact_mul(states[i + 1], trellis.skip(at)) }
+
+    // This goes backward, so taking a match in a tie makes it as late as it can be.
+    if moved >= stayed { used -= 1 } else { skips.push(at) }
+  }
+
+  skips.reverse()
+  Way { beginning: at, skips, likelihood: from_steps(Int(max(min(total, max_steps), -max_steps))) }
+}
+
+inline fn exact_mul(log: i128, chance: LogNum) -> i128 {
+  if log == no_way or chance.is_zero() { no_way } else { log + chance.log() }
+}
+
+// Returns the column at `goal`, from the last one that was kept. Goals have to count down by one.
+fn Trellis.pop_best(self, edit kept: List<Column<i128>>, goal: Size) -> Column<i128> {
+  var column = kept.pop() else panic("the first column is kept until it's the goal")
+  while column.at < goal {
+    next = @next_best(column)
+    if @is_kept(column.at, goal) { kept.push(column) }
+    column = next
+  }
+
+  column
+}
+
+fn Trellis.next_best(self, column: Column<i128>) -> Column<i128> {
+  (at, states) = (column.at, column.states[..])
+  (matches, skip, last) = (@matches(at), @skip(at), states.size - 1)
+
+  // The first state stays at one for as long as a way can still begin.
+  var next = List.filled(@end(at + 1) - @first(at + 1), i128(0))
+  edit moved = next[@first(at) + 1 - @first(at + 1)..]
+  best_each(edit moved[..last], states[..last], matches[..last], states[1..], skip)
+  if moved.size > last { moved[last] = exact_mul(states[last], matches[last]) }
+  Column { at: at + 1, states: next }
+}
+
+fn best_each(edit out: [i128], before: [i128], matches: [LogNum], here: [i128], skip: LogNum) {
+  require before.size == out.size, matches.size == out.size, here.size == out.size
+
+  for i in 0..out.size {
+    out[i] = max(exact_mul(before[i], matches[i]), exact_mul(here[i], skip))
+  }
+}
