@@ -75,9 +75,9 @@ test "the likeliest way is the best and latest of all the ways" (seed: u32, scal
   }
 }
 
-test "an ending outside the track panics, as input without its chances does" {
+test "both questions panic at an ending outside the track, or input without its chances" {
   sim.allow_panics(1)
-  mistake = each(0..7)
+  (is_way, mistake) = (each(true, false), each(0..7))
   track: List<u8> = if mistake == 1 { [0, 0, 0, 1] } else { [0, 0, 0, 0] }
   pattern: List<u8> = match mistake {
     2 => []
@@ -93,7 +93,12 @@ test "an ending outside the track panics, as input without its chances does" {
   }
 
   has_returned = tasks.isolated(() => {
-    _ = likeliest_way(track, pattern, [[half]], skipped, ending)
+    if is_way {
+      _ = likeliest_way(track, pattern, [[half]], skipped, ending)
+    } else {
+      _ = shares(track, pattern, [[half]], skipped, ending) catch _ { return true }
+    }
+
     true
   }) catch _ {
     false

@@ -17,11 +17,13 @@ part convert
 part lanes
 part likeliest
 part matching
+part shares
 part slices
 part slide
 part strips
 part trellis
 part trust
+part wide
 part proofs/pairs
 part proofs/strips
 

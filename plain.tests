@@ -102,3 +102,46 @@ pub fn possible_ways(
 
   ways
 }
+
+// The shares of skips and of beginnings, as logarithms to base 2. It works in floats, which can't
+// saturate, and keeps every state. The ending has to be possible.
+pub fn shares(
+  track: [u8],
+  pattern: [u8],
+  matched: [List<LogNum>],
+  skipped: [LogNum],
+  ending: Size,
+) -> (List<F64>, List<F64>) {
+  (count, never_so) = (pattern.size, -F64.infinity())
+  var behind = List.filled(ending + 1, List.filled(count, never_so))
+  for at in 0..=ending {
+    behind[at][0] = 0.0
+    for used in 1..min(at + 1, count) {
+      symbol = track[at - 1]
+      behind[at][used] = log2_sum(
+        behind[at - 1][used - 1] + matched[symbol][pattern[used - 1]].log2(),
+        behind[at - 1][used] + skipped[symbol].log2(),
+      )
+    }
+  }
+
+  total = behind[ending][count - 1] + matched[track[ending]][pattern[count - 1]].log2()
+  var skips = List.filled(ending + 1, never_so), beginnings = List.filled(ending + 1, never_so)
+  var ahead = List.filled(count, never_so) + [0.0]
+  for at in reverse 0..=ending {
+    (by_item, skip) = (matched[track[at]], skipped[track[at]].log2())
+    beginnings[at] = by_item[pattern[0]].log2() + ahead[1] - total
+    for used in 1..count {
+      skips[at] = log2_sum(skips[at], behind[at][used] + skip + ahead[used] - total)
+      ahead[used] = log2_sum(by_item[pattern[used]].log2() + ahead[used + 1], skip + ahead[used])
+    }
+
+    ahead[count] = never_so
+  }
+
+  (skips, beginnings)
+}
+
+pub fn log2_sum(a: F64, b: F64) -> F64 {
+  if a == -F64.infinity() { b } else { max(a, b) + (1.0 + (-(a - b).abs()).exp2()).log2() }
+}

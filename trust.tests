@@ -1,3 +1,5 @@
+import ./plain { log2_sum }
+
 // Slides in F64 logarithms, which can't saturate. Returns each likelihood's logarithm in steps.
 fn wide_slide(track: [u8], pattern: [u8], matched: [List<LogNum>], skipped: [LogNum]) -> List<F64> {
   var states = List.filled(pattern.size, -F64.infinity()), ends = List<F64>()
@@ -13,10 +15,6 @@ fn wide_slide(track: [u8], pattern: [u8], matched: [List<LogNum>], skipped: [Log
   }
 
   ends
-}
-
-fn log2_sum(a: F64, b: F64) -> F64 {
-  if a == -F64.infinity() { b } else { max(a, b) + (1.0 + (-(a - b).abs()).exp2()).log2() }
 }
 
 // Checks all that `least_trusted` promises, and returns how many likelihoods it vouches for.

@@ -1,0 +1,100 @@
+// Where the ways to an ending skip and begin, by the forward-backward algorithm.
+
+part of lognum
+
+// For each place from 0 to the ending, the share of the ending's likelihood that comes from ways
+// that skip that place, and from ways that begin there.
+pub data Shares { skips: List<LogNum>, beginnings: List<LogNum> }
+
+pub type NoShares = impossible | untrusted
+
+NoShares is Shown {
+  fn text(self) -> Text {
+    match self {
+      :impossible => "no way to this ending is possible"
+      :untrusted => "this ending's likelihood can't be trusted"
+    }
+  }
+}
+
+// Takes the arguments of a `slide`, and returns the shares of the ways in which the pattern's last
+// item matches at `ending`. A share is at most one, and is zero just when no possible way has that
+// skip or that beginning. It's within 2 steps, plus 1e-9, for each symbol up to and including the
+// ending.
+//
+// A possible ending is `untrusted` if `slide`'s answer for it is below `least_trusted`, or if
+// there's no such limit.
+pub fn shares(
+  track: [u8],
+  pattern: [u8],
+  matched: [List<LogNum>],
+  skipped: [LogNum],
+  ending: Int,
+) -> Shares fails NoShares {
+  require pattern.size >= 1, matched.size == skipped.size, 0 <= ending < track.size
+  require track.all(symbol => symbol < skipped.size)
+  require matched.all(by_item => pattern.all(item => item < by_item.size))
+
+  likelihood = slide(track[..ending + 1], pattern, matched, skipped)[ending]
+  if likelihood.is_zero() { fail :impossible }
+  least = least_trusted(track, pattern, matched, skipped) else fail :untrusted
+  if likelihood < least { fail :untrusted }
+  trellis = trellis_to(track, pattern, matched, skipped, ending) else fail :impossible
+  trellis.shares()
+}
+
+fn Trellis.shares(self) -> Shares {
+  (count, size) = (@pattern.size, @ending + 1)
+  var kept: List<Column<Wide>> = [Column { at: 0, states: [0] }]
+  var skips = List.filled(size, zero), beginnings = List.filled(size, zero), total: Wide = 0
+
+  // ahead[used] is the likelihood of going on to the ending, if that many items are used up after
+  // the symbol at `at`.
+  var ahead = List<Wide>.filled(count + 1, wide_zero)
+  var next = copy ahead, terms = List.filled(count, zero)
+  ahead[count] = 0
+  for at in reverse 0..size {
+    states = @pop_sums(edit kept, at).states
+    (first, end, matches, skip) = (@first(at), @end(at), @matches(at), @skip(at))
+    if at == @ending { total = wide_mul(states[0], matches[0]) }
+
+    // Rounding can take a share a little over one.
+    narrow_each(edit terms[first..end], states, ahead[first..end], skip, total)
+    skips[at] = min(sum(terms[first..end]), one)
+    if first == 0 {
+      beginnings[at] = min(narrowed(0, ahead[1], matches[0], total), one)
+    }
+
+    either_each(edit next[first..end], ahead[first + 1..end + 1], matches, ahead[first..end], skip)
+    swap(edit ahead, edit next)
+
+    // Nothing is skipped before the first match, or after the last.
+    (ahead[0], ahead[count]) = (wide_zero, wide_zero)
+  }
+
+  Shares { skips, beginnings }
+}
+
+// Returns the column at `goal`, from the last one that was kept. Goals have to count down by one.
+fn Trellis.pop_sums(self, edit kept: List<Column<Wide>>, goal: Size) -> Column<Wide> {
+  var column = kept.pop() else panic("the first column is kept until it's the goal")
+  while column.at < goal {
+    next = @next_sums(column)
+    if @is_kept(column.at, goal) { kept.push(column) }
+    column = next
+  }
+
+  column
+}
+
+fn Trellis.next_sums(self, column: Column<Wide>) -> Column<Wide> {
+  (at, states) = (column.at, column.states[..])
+  (matches, skip, last) = (@matches(at), @skip(at), states.size - 1)
+
+  // The first state stays at one for as long as a way can still begin.
+  var next = List<Wide>.filled(@end(at + 1) - @first(at + 1), 0)
+  edit moved = next[@first(at) + 1 - @first(at + 1)..]
+  either_each(edit moved[..last], states[..last], matches[..last], states[1..], skip)
+  if moved.size > last { moved[last] = wide_mul(states[last], matches[last]) }
+  Column { at: at + 1, states: next }
+}

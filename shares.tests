@@ -1,0 +1,143 @@
+import random
+import ./plain { log2_sum }
+
+fn expect_near(found: [LogNum], expected: [F64]) {
+  expect found.size == expected.size
+  for at, share in found {
+    expect (share == zero) == (expected[at] == 0.0)
+    expect share.log2().exp2().is_near(expected[at], 0.002)
+  }
+}
+
+// `truth` is the exact share's logarithm. Only a share below the range needs any of the stated
+// 1e-9.
+fn expect_within_error(share: LogNum, truth: F64, ending: Size) {
+  expect share <= one and (share == zero) == (truth == -F64.infinity())
+  if share != zero {
+    error = 2.0 * F64(ending + 1) / 65_536.0
+    expect truth - error <= share.log2() <= max(truth + error, -32_700.0)
+  }
+}
+
+fn expect_plain_shares(track: [u8], pattern: [u8], matched: [List<LogNum>], skipped: [LogNum]) {
+  ending = track.size - 1
+  found = shares(track, pattern, matched, skipped, ending)
+  (skips, beginnings) = plain.shares(track, pattern, matched, skipped, ending)
+  for at in 0..=ending {
+    expect_within_error(found.skips[at], skips[at], ending)
+    expect_within_error(found.beginnings[at], beginnings[at], ending)
+  }
+}
+
+test "each place has its share of skips and of beginnings" {
+  matched: List<List<LogNum>> = [[power(-1)], [power(-3)], [power(-2)]]
+  found = shares([0, 1, 0, 2, 0], [0, 0, 0], matched, [power(-4), power(-1), power(-3)], 4)
+  expect_near(found.skips, [0.0, 0.126, 0.041, 0.155, 0.0])
+  expect_near(found.beginnings, [0.129, 0.063, 0.808, 0.0, 0.0])
+}
+
+test "two ways that tie share evenly, and an impossible ending has no shares" {
+  matched: List<List<LogNum>> = [[half, zero, zero], [zero, half, zero], [zero, zero, half]]
+  skipped = List.filled(3, power(-2))
+  found = shares([0, 1, 1, 2], [0, 1, 2], matched, skipped, 3)
+  expect_near(found.skips, [0.0, 0.5, 0.5, 0.0])
+  expect_near(found.beginnings, [1.0, 0.0, 0.0, 0.0])
+  expect shares([0, 1, 1, 2], [0, 1, 2], matched, skipped, each(0, 1, 2)) fails :impossible
+}
+
+test "one item skips nothing, and the shares stop at the ending" {
+  expect shares([0, 1, 0], [0], [[half], [power(-3)]], [power(-2), power(-2)], 1)
+    == Shares { skips: [zero, zero], beginnings: [zero, one] }
+}
+
+test "an ending below the range is refused" {
+  matched: List<List<LogNum>> = [[power(-20_000)], [power(-20_002)]]
+  expect shares([0, 0, 1, 0], [0, 0, 0], matched, [power(-3), half], 3) fails :untrusted
+}
+
+test "so is one with no limit, unless it's impossible" {
+  matched: List<List<LogNum>> = [[power(20_000), power(-20_000)]]
+  expect shares([0, 0, 0], [0, 0, 1], matched, [zero], 2) fails :untrusted
+  expect shares([0, 0, 0], [0, 0, 1], matched, [zero], 1) fails :impossible
+}
+
+test "an ending is trusted from the limit up, and the limit is the whole track's" {
+  least = smallest.mul(power(40))
+  expect shares([0], [0], [[least]], [half], 0).beginnings == [one]
+  expect shares([0], [0], [[least.mul(from_steps(-1))]], [half], 0) fails :untrusted
+  expect shares([0, 1], [0], [[least], [two]], [half, half], 0) fails :untrusted
+}
+
+test "odds have shares on a long track, and one below the range isn't zero" {
+  set_time_limit(120s)
+  found = shares(zeros(300_000), zeros(10), [[from_f64(3.6)]], [from_f64(0.01)], 299_999)
+  expect_near(found.beginnings[299_989..299_992], [0.082, 0.914, 0.0])
+  expect_near([found.skips[0], found.skips[299_998]], [0.0, 0.010])
+  expect zero < found.skips[1] < power(-30_000)
+}
+
+// bench/explain.stet has this on a track of 300,000.
+test "a symbol that matches badly is probably skipped" {
+  set_time_limit(120s)
+  track = zeros(700) + [u8(1)] + zeros(499)
+  matched: List<List<LogNum>> = [[half], [power(-12)]]
+  skipped = [power(-10), power(-10)]
+  expect likeliest_way(track, zeros(1000), matched, skipped, 1199)
+    == Way { beginning: 199, skips: [700], likelihood: power(-1010) }
+  found = shares(track, zeros(1000), matched, skipped, 1199)
+  expect_near([found.skips[700]] + found.beginnings[198..201], [0.667, 0.305, 0.374, 0.126])
+}
+
+// In 32 bits, each state after the middle would stop at `smallest`, and seem to lead to the ending.
+test "shares are right where the likelihoods of going on are below the range" {
+  track = zeros(60) + [u8(1)] + zeros(60)
+  last = smallest.mul(power(41))
+  matched: List<List<LogNum>> = [[from_steps(-4), last], [half, last]]
+  expect_plain_shares(track, zeros(59) + [u8(1)], matched, [power(-100), from_f64(0.4)])
+}
+
+// Chances run from nearly even to far enough apart to leave the range.
+test "shares are those of all the ways, or are rightly refused" (seed: u32, scale: u8, size: u8) {
+  var rng = random.new(seed)
+  track = List.filled_by(1 + size % 11, _ => u8(rng.below(3)))
+  pattern = List.filled_by(1 + rng.below(6), _ => u8(rng.below(2)))
+  table = List.filled_by(9, _ => {
+    if rng.below(8) == 0 { zero } else { from_steps(rng.between(-1000, 400) << (scale % 22)) }
+  })
+
+  (matched, skipped) = ([copy table[..2], copy table[2..4], copy table[4..6]], table[6..])
+  least = least_trusted(track, pattern, matched, skipped)
+  for ending, likelihood in slide(track, pattern, matched, skipped) {
+    ways = plain.possible_ways(track, pattern, matched, skipped, ending)
+    if ways.is_empty() {
+      expect shares(track, pattern, matched, skipped, ending) fails :impossible
+    } else if least is some(limit) and likelihood >= limit {
+      found = shares(track, pattern, matched, skipped, ending)
+      expect found.skips.size == ending + 1 and found.beginnings.size == ending + 1
+      for at in 0..=ending {
+        skipping = log2_total(ways.filter(way => way.skips.has(at)))
+        beginning = log2_total(ways.filter(way => way.matches[0] == at))
+        expect_within_error(found.skips[at], skipping - log2_total(ways), ending)
+        expect_within_error(found.beginnings[at], beginning - log2_total(ways), ending)
+      }
+    } else {
+      expect shares(track, pattern, matched, skipped, ending) fails :untrusted
+    }
+  }
+}
+
+fn log2_total(ways: [plain.Listed]) -> F64 {
+  var total = -F64.infinity()
+  for way in ways { total = log2_sum(total, F64(way.steps) / 65_536.0) }
+  total
+}
+
+// These are long enough to fill several rows, and to be worked out again from several columns.
+test "longer patterns get the plain version's shares" (seed: u32, length: u8, spare: u8) {
+  var rng = random.new(seed)
+  pattern = List.filled_by(1 + length % 40, _ => u8(rng.below(2)))
+  track = List.filled_by(pattern.size + spare % 60, _ => u8(rng.below(3)))
+  table = List.filled_by(9, _ => from_steps(rng.between(-600_000, 100_000)))
+  matched = [copy table[..2], copy table[2..4], copy table[4..6]]
+  expect_plain_shares(track, pattern, matched, table[6..])
+}
