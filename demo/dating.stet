@@ -1,6 +1,7 @@
 // Dates a sample by sliding it along a master chronology.
 
 import lognum { LogNum }
+import ./explanation { Explanation }
 import ./growth { Class }
 
 // `probability` is this year's share of all the years' likelihoods.
@@ -35,6 +36,17 @@ pub fn likelihoods(master: [Class], rings: [Class]) -> List<LogNum> {
   claim matching.is_answer(result)
 
   lognum.slide(master, rings, ring_chances, missing_chances)
+}
+
+// Says where the rings are missing, for a date that `rank` gave.
+pub fn explain(master: [Class], rings: [Class], last_year: Size) -> Explanation {
+  way = lognum.likeliest_way(master, rings, ring_chances, missing_chances, last_year)
+    else panic("a ranked date is possible")
+  shares = lognum.shares(master, rings, ring_chances, missing_chances, last_year) catch _ {
+    panic("a ranked date is trusted")
+  }
+
+  Explanation(way, shares)
 }
 
 fn stored(chance: F64) -> LogNum {

@@ -1,4 +1,5 @@
 import random
+import ../plain
 
 // A year's addition is off by up to 0.625 of a step, and its stored chance by up to 0.5.
 fn is_within_error(got: LogNum, expected_ln: F64, years: Int) -> Bool {
@@ -74,6 +75,20 @@ test "a thousand-ring sample gets the slow version's likelihoods, and its true d
   best = rank(got, 1)[0]
   expect sample.missing_count > 0 and best.last_year == sample.last_year
   expect best.likelihood.to_f64() is none
+}
+
+test "a thousand-ring sample's shares are within 0.002" {
+  set_time_limit(120s)
+  var rng = random.new(each(1, 2, 3))
+  master = growth.make_master(edit rng, 1500)
+  sample = growth.make_sample(edit rng, master, 1000)
+  found = lognum.shares(master, sample.rings, ring_chances, missing_chances, sample.last_year)
+  (skips, beginnings) =
+    plain.shares(master, sample.rings, ring_chances, missing_chances, sample.last_year)
+  for year in 0..=sample.last_year {
+    expect found.skips[year].log2().exp2().is_near(skips[year].exp2(), 0.002)
+    expect found.beginnings[year].log2().exp2().is_near(beginnings[year].exp2(), 0.002)
+  }
 }
 
 test "dates are ranked likeliest first, with ties in order, and without impossible years" {

@@ -11,10 +11,11 @@ type Count = u32 where it >= 1
 
 // Dates made-up timbers by matching their tree rings against a master chronology.
 data Options {
-  years: Count = 5000,  // the master chronology's length
-  rings: Count = 1000,  // the rings in each timber
-  samples: Count = 20,  // how many timbers to date
-  seed: Int = 1,        // chooses the climate and the trees
+  years: Count = 5000,    // the master chronology's length
+  rings: Count = 1000,    // the rings in each timber
+  samples: Count = 20,    // how many timbers to date
+  seed: Int = 1,          // chooses the climate and the trees
+  explain: Bool = false,  // says where each timber's missing rings lie
 }
 
 Options is cli.Cli
@@ -23,7 +24,9 @@ fn main() -> u8 {
   options = cli.read<Options>("timber") catch e { return cli.report(e) }
   var rng = random.new(options.seed)
   master = growth.make_master(edit rng, options.years)
-  timbers = season.date_timbers(rng, master, options.rings, options.samples) catch problem {
+  timbers = season.date_timbers(
+    rng, master, options.rings, options.samples, options.explain,
+  ) catch problem {
     match problem {
       :master_too_short => Log.line(
         "a tree didn't make {options.rings} rings in {options.years} years, so raise --years"
@@ -40,11 +43,16 @@ fn main() -> u8 {
   ]
 
   exact_count = timbers.count(timber => timber.dates[0].last_year == timber.last_year)
-  for timber in take timbers { rows.push(row(timber)) }
+  var explained = List<Text>()
+  for timber in take timbers {
+    rows.push(row(timber))
+    if timber.explanation is some(found) { explained.append(found.lines(timber.number)) }
+  }
 
   Console.print("Dating the last of {options.rings} rings, in years 1 to {options.years}\n")
   Console.print(unicode.format_table(rows, [:right, :right, :right]))
   Console.print("The true year came first for {exact_count} of {options.samples} timbers.")
+  if options.explain { Console.print("\n{explained.join("\n")}") }
   0
 }
 

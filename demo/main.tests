@@ -24,6 +24,36 @@ test "each timber gets a row with its three likeliest dates" {
     """
 }
 
+test "--explain adds the likeliest missing rings, and the other years that may be" {
+  set_time_limit(120s)
+  (code, printed) = run_with("--samples 1 --explain")
+  expect code == 0
+  expect printed == run_with("--samples 1").1 + """
+
+    Timber 1 grew from 3395 (100%) to 4398.
+      missing 3506 (59%), after ring 111
+      missing 3559 (29%), after ring 163
+      missing 3624 (32%), after ring 227
+      missing 4241 (48%), after ring 843
+      also possible: 3505 (15%), 3509 (13%), 3562 (29%), 3564 (21%), 3625 (11%), 3626 (19%), 4242 (23%)
+
+    """
+}
+
+// The first timber truly ends in 312.
+test "each timber's first date is explained in order, even if it has no missing rings" {
+  options = "--years 600 --rings 300 --samples 2"
+  expect run_with("{options} --explain").1 == run_with(options).1 + """
+
+    Timber 1 grew from 12 (100%) to 311.
+    Timber 2 grew from 287 (97%) to 588.
+      missing 438 (77%), after ring 151
+      missing 570 (26%), after ring 282
+      also possible: 571 (11%), 572 (17%)
+
+    """
+}
+
 test "a master that's too short, or a timber with no rings, is refused" {
   expect run_with("--years 10") == (1, "")
   expect run_with("--rings 0") == (2, "")

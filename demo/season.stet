@@ -3,9 +3,16 @@
 import parallel
 import random
 import ./dating { Date }
+import ./explanation { Explanation }
 import ./growth { Class, Sample }
 
-pub data Timber { number: Size, last_year: Size, missing_count: Size, dates: List<Date> }
+pub data Timber {
+  number: Size,
+  last_year: Size,
+  missing_count: Size,
+  dates: List<Date>,
+  explanation: Explanation? = none,
+}
 
 pub type Problem = master_too_short | beyond_range
 
@@ -20,13 +27,14 @@ type Season {
 // More than there are cores, so that none has to wait for a sample.
 const most_at_once = 64
 
-// Returns the timbers in order, each with one to three dates. It fails with the problem of the
-// earliest timber that has one.
+// Returns the timbers in order, each with one to three dates. If `explains` is set, each one's
+// first date is explained. It fails with the problem of the earliest timber that has one.
 pub fn date_timbers(
   take rng: random.Rng,
   master: [Class],
   ring_count: Size,
   timber_count: Size,
+  explains: Bool = false,
 ) -> List<Timber> fails Problem {
   require ring_count >= 1
 
@@ -34,7 +42,7 @@ pub fn date_timbers(
     Season { rng },
     at_once: most_at_once,
     next: (edit season) => season.grow(master, ring_count, timber_count),
-    run: (take job) => date(job.0, job.1, master),
+    run: (take job) => date(job.0, job.1, master, explains),
     finish: (edit season, take timber) => season.add(timber),
   )
 
@@ -61,9 +69,21 @@ fn Season.grow(
   (@started, sample)
 }
 
-fn date(number: Size, sample: Sample, master: [Class]) -> Timber {
+fn date(number: Size, sample: Sample, master: [Class], explains: Bool = false) -> Timber {
   dates = dating.rank(dating.likelihoods(master, sample.rings), 3)
-  Timber { number, last_year: sample.last_year, missing_count: sample.missing_count, dates }
+  explanation = if explains and dates.first() is some(first) {
+    dating.explain(master, sample.rings, first.last_year)
+  } else {
+    none
+  }
+
+  Timber {
+    number,
+    last_year: sample.last_year,
+    missing_count: sample.missing_count,
+    dates,
+    explanation,
+  }
 }
 
 // No tree is grown after one that's too short, so a problem that's found here came before that one.

@@ -39,6 +39,12 @@ for cores in 1 4; do
   test "$(cksum < "$dir/season")" = '3887282275 34468'
 done
 
+for cores in 1 4; do
+  STET_CORES=$cores timeout 60 "$dir/timber" --explain > "$dir/explained$cores"
+done
+cmp "$dir/explained1" "$dir/explained4"
+grep -Fx '  missing 3559 (29%), after ring 163' "$dir/explained4"
+
 # The first timber is beyond the range, and the master is found to be too short for the second while
 # the first is still being dated.
 for cores in 1 4; do
@@ -51,3 +57,4 @@ done
 # Most machines have no AVX-512, and run other instructions.
 stet build demo/main.stet --no-avx512 -o "$dir/narrow"
 timeout 60 "$dir/narrow" --years 8000 --samples 400 | cmp - "$dir/season"
+timeout 60 "$dir/narrow" --explain | cmp - "$dir/explained4"
