@@ -76,3 +76,48 @@ pub spec fn likelihood(matching: Matching, at: Int) -> Int {
   followed_by(ways(at, matching.pattern.size - 1), true)
     .sum(way => way_worth(matching, way, at + 1, 0))
 }
+
+// Whether this is a way for the pattern's last item to match at `ending`.
+pub spec fn is_way_to(matching: Matching, way: [Bool], ending: Int) -> Bool {
+  is_way(way, ending + 1, matching.pattern.size) and way.last() == true
+}
+
+// The logarithm of a way's exact product, in steps, or none if the way is impossible.
+pub spec fn way_steps(matching: Matching, way: [Bool], at: Int) -> Int? {
+  decreases way.size
+  claim if result is some(steps) { steps.abs() <= max(at, 0) * lognum.max_steps }
+
+  is_match = way.last() else return 0
+  earlier = way[..way.size - 1]
+  chance = if is_match {
+    matching.match_chance(at - 1, earlier.count_of(true))
+  } else {
+    matching.skip_chance(at - 1)
+  }
+
+  (try way_steps(matching, earlier, at - 1)) + (try chance.steps())
+}
+
+// The way that begins at `beginning`, stops before `at`, and matches wherever it doesn't skip.
+pub spec fn way_from(beginning: Int, skips: [Int], at: Int) -> [Bool] {
+  decreases at - beginning
+
+  if at <= beginning { return [] }
+  way_from(beginning, skips, at - 1) + [not skips.has(at - 1)]
+}
+
+// Whether these places are in order, with none twice, and all are between the other two.
+pub spec fn are_between(places: [Int], after: Int, before: Int) -> Bool {
+  every j in 0..places.size {
+    after < places[j] < before and every i in 0..j { places[i] < places[j] }
+  }
+}
+
+// How many items a way matches at its last `count` symbols.
+pub spec fn late_matches(way: [Bool], count: Int) -> Int {
+  decreases way.size
+  claim 0 <= result <= way.count_of(true)
+
+  if count <= 0 or way.size == 0 { return 0 }
+  late_matches(way[..way.size - 1], count - 1) + if way[way.size - 1] { 1 } else { 0 }
+}

@@ -28,6 +28,14 @@ pub fn likeliest_way(
   require pattern.size >= 1, matched.size == skipped.size, 0 <= ending < track.size
   require track.all(symbol => symbol < skipped.size)
   require matched.all(by_item => pattern.all(item => item < by_item.size))
+  spec matching = Matching { track, pattern, matched, skipped }
+  claim (result is none) == (matching.best_ending(ending) is none)
+  claim if result is some(way) and matching.best_ending(ending) is some(log) {
+    way.likelihood.steps() is some(steps)
+      and steps == saturated(log)
+      and way.skips == matching.best_skips(ending, pattern.size - 1)
+      and way.beginning == ending + 1 - pattern.size - way.skips.size
+  }
 
   trellis = try trellis_to(track, pattern, matched, skipped, ending)
   var kept: List<Column<i128>> = [Column { at: 0, states: [0] }]
@@ -36,6 +44,14 @@ pub fn likeliest_way(
 
   var at: Size = ending, used: Size = pattern.size - 1, skips = List<Size>()
   while used > 0 {
+    decreases at
+    invariant at <= ending, used <= at, at - used + skips.size == ending + 1 - pattern.size
+    invariant used < pattern.size,
+      are_stacked(kept, at),
+      every column in kept { trellis.has_best(column) }
+    invariant matching.best_skips(ending, pattern.size - 1)
+      == matching.best_skips(at, used) + skips.reversed()
+
     at -= 1
     (states, i) = (trellis.pop_best(edit kept, at).states, used - 1 - trellis.first(at))
     moved = exact_mul(states[i], trellis.matches(at)[i])
@@ -49,14 +65,36 @@ pub fn likeliest_way(
   Way { beginning: at, skips, likelihood: from_steps(Int(max(min(total, max_steps), -max_steps))) }
 }
 
+spec fn is_exact(log: Int) -> Bool { no_way <= log <= -no_way }
+
+spec fn Trellis.has_best(self, column: Column<i128>) -> Bool {
+  column.at <= @ending
+    and column.states.size == @end(column.at) - @first(column.at)
+    and every i in 0..column.states.size {
+      column.states[i] == (@matching().best(column.at, @first(column.at) + i) else no_way)
+    }
+}
+
 inline fn exact_mul(log: i128, chance: LogNum) -> i128 {
+  proved require is_exact(log)
+
   if log == no_way or chance.is_zero() { no_way } else { log + chance.log() }
 }
 
 // Returns the column at `goal`, from the last one that was kept. Goals have to count down by one.
 fn Trellis.pop_best(self, edit kept: List<Column<i128>>, goal: Size) -> Column<i128> {
+  proved require goal <= @ending,
+    are_stacked(kept, goal + 1),
+    every column in kept { @has_best(column) }
+  claim result.at == goal, @has_best(result)
+  claim are_stacked(kept, goal), every column in kept { @has_best(column) }
+
   var column = kept.pop() else panic("the first column is kept until it's the goal")
   while column.at < goal {
+    decreases goal - column.at
+    invariant column.at <= goal, @has_best(column)
+    invariant are_stacked(kept, column.at), every earlier in kept { @has_best(earlier) }
+
     next = @next_best(column)
     if @is_kept(column.at, goal) { kept.push(column) }
     column = next
@@ -66,6 +104,9 @@ fn Trellis.pop_best(self, edit kept: List<Column<i128>>, goal: Size) -> Column<i
 }
 
 fn Trellis.next_best(self, column: Column<i128>) -> Column<i128> {
+  proved require column.at < @ending, @has_best(column)
+  claim result.at == column.at + 1, @has_best(result)
+
   (at, states) = (column.at, column.states[..])
   (matches, skip, last) = (@matches(at), @skip(at), states.size - 1)
 
@@ -79,6 +120,10 @@ fn Trellis.next_best(self, column: Column<i128>) -> Column<i128> {
 
 fn best_each(edit out: [i128], before: [i128], matches: [LogNum], here: [i128], skip: LogNum) {
   require before.size == out.size, matches.size == out.size, here.size == out.size
+  proved require every i in 0..out.size { is_exact(before[i]) and is_exact(here[i]) }
+  claim every i in 0..out.size {
+    out[i] == max(exact_mul(before[i], matches[i]), exact_mul(here[i], skip))
+  }
 
   for i in 0..out.size {
     out[i] = max(exact_mul(before[i], matches[i]), exact_mul(here[i], skip))

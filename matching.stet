@@ -1,4 +1,5 @@
-// What `slide` has to answer, one number at a time. This is only for claims, and is never built.
+// What `slide` and `likeliest_way` have to answer, one number at a time. This is only for claims,
+// and is never built.
 
 part of lognum
 
@@ -49,4 +50,42 @@ pub spec fn Matching.ending(self, at: Int) -> LogNum {
 
 pub spec fn Matching.is_answer(self, ends: [LogNum]) -> Bool {
   ends.size == @track.size and every at in 0..ends.size { ends[at] == @ending(at) }
+}
+
+// A logarithm that has no limit, times a chance. None stands for zero.
+pub spec fn times(log: Int?, chance: LogNum) -> Int? { (try log) + (try chance.steps()) }
+
+// The same as `state`, but the logarithm of the likeliest way's product, and not of the sum.
+pub spec fn Matching.best(self, at: Int, used: Int) -> Int? {
+  decreases (at, 1)
+  claim if 0 <= at < used { result is none }
+  claim if result is some(log) { log.abs() <= max(at, 0) * max_steps }
+
+  if used <= 0 { return 0 }
+  if at <= 0 { return none }
+  if @is_match_best(at - 1, used) {
+    times(@best(at - 1, used - 1), @match_chance(at - 1, used - 1))
+  } else {
+    times(@best(at - 1, used), @skip_chance(at - 1))
+  }
+}
+
+// Whether the likeliest way that has used up `used` items after the symbol at `at` matches there.
+pub spec fn Matching.is_match_best(self, at: Int, used: Int) -> Bool {
+  decreases (at, 2)
+
+  stayed = times(@best(at, used), @skip_chance(at)) else return true
+  times(@best(at, used - 1), @match_chance(at, used - 1)) is some(moved) and moved >= stayed
+}
+
+pub spec fn Matching.best_skips(self, at: Int, used: Int) -> [Int] {
+  decreases at
+
+  if used <= 0 or at <= 0 { return [] }
+  if @is_match_best(at - 1, used) { return @best_skips(at - 1, used - 1) }
+  @best_skips(at - 1, used) + [at - 1]
+}
+
+pub spec fn Matching.best_ending(self, at: Int) -> Int? {
+  times(@best(at, @pattern.size - 1), @match_chance(at, @pattern.size - 1))
 }

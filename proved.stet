@@ -1,7 +1,8 @@
 // Laws about the package, stated as a user would see them. This file is only here for its proofs.
 import ./exact { doubling, shifted, worth }
-import ./lognum { LogNum, Matching, Steps, largest, one, zero }
+import ./lognum { LogNum, Matching, Steps, Way, largest, one, zero }
 import ./proofs/add_error
+import ./proofs/best_way
 import ./proofs/ceiling
 import ./proofs/float_error
 import ./proofs/slide_error
@@ -201,4 +202,57 @@ pub fn odds_are_trusted_on_a_track_of_any_length(
   }
 
   limit
+}
+
+pub fn the_likeliest_way_is_a_possible_way(
+  track: [u8],
+  pattern: [u8],
+  matched: [List<LogNum>],
+  skipped: [LogNum],
+  ending: Int,
+) -> Way? {
+  spec matching = Matching { track, pattern, matched, skipped }
+  claim if result is some(found) {
+    spec way = exact.way_from(found.beginning, found.skips, ending + 1)
+    exact.are_between(found.skips, found.beginning, ending)
+      and exact.is_way_to(matching, way, ending)
+      and exact.way_steps(matching, way, ending + 1) is some(steps)
+      and found.likelihood.steps() is some(stored)
+      and stored == lognum.saturated(steps)
+  }
+
+  answer = lognum.likeliest_way(track, pattern, matched, skipped, ending)
+  proof if answer is not none { best_way.answer_is_possible(matching, ending) }
+  answer
+}
+
+// If any way is possible there's an answer, whose exact product is at least as great. If they tie,
+// the answer has at least as many matches among any number of last symbols, so no item is earlier.
+pub fn no_way_is_likelier_or_ties_later(
+  track: [u8],
+  pattern: [u8],
+  matched: [List<LogNum>],
+  skipped: [LogNum],
+  ending: Int,
+  other: [Bool],
+  back: Size,
+) -> Way? {
+  spec matching = Matching { track, pattern, matched, skipped }
+  claim if exact.is_way_to(matching, other, ending)
+      and exact.way_steps(matching, other, ending + 1) is some(steps) {
+    result is some(found) and {
+      spec way = exact.way_from(found.beginning, found.skips, ending + 1)
+      exact.way_steps(matching, way, ending + 1) is some(best)
+        and steps <= best
+        and (steps < best or exact.late_matches(other, back) <= exact.late_matches(way, back))
+    }
+  }
+
+  answer = lognum.likeliest_way(track, pattern, matched, skipped, ending)
+  proof if answer is not none { best_way.answer_is_possible(matching, ending) }
+  proof if exact.is_way_to(matching, other, ending) {
+    best_way.answer_is_best(matching, other, ending, back)
+  }
+
+  answer
 }
