@@ -1,5 +1,5 @@
-// What `slide` and `likeliest_way` have to answer, one number at a time. This is only for claims,
-// and is never built.
+// What `slide`, `likeliest_way` and `shares` have to answer, one number at a time. This is only for
+// claims, and is never built.
 
 part of lognum
 
@@ -88,4 +88,69 @@ pub spec fn Matching.best_skips(self, at: Int, used: Int) -> [Int] {
 
 pub spec fn Matching.best_ending(self, at: Int) -> Int? {
   times(@best(at, @pattern.size - 1), @match_chance(at, @pattern.size - 1))
+}
+
+// The same as `state`, but a logarithm with the range of wide.stet's.
+pub spec fn Matching.behind(self, at: Int, used: Int) -> Int? {
+  decreases at
+  claim if 0 <= at < used { result is none }
+  claim is_wide(result)
+
+  if used <= 0 { return 0 }
+  if at <= 0 { return none }
+  wide_sum(
+    times(@behind(at - 1, used - 1), @match_chance(at - 1, used - 1)),
+    times(@behind(at - 1, used), @skip_chance(at - 1)),
+  )
+}
+
+// The likelihood of going on from a state to `ending`, for ways that have begun.
+pub spec fn Matching.ahead(self, ending: Int, at: Int, used: Int) -> Int? {
+  decreases ending + 1 - at
+  claim if at <= ending + 1 and @pattern.size - used > ending + 1 - at { result is none }
+  claim is_wide(result)
+
+  if at > ending {
+    return if used == @pattern.size { 0 } else { none }
+  }
+
+  if used <= 0 or used >= @pattern.size { return none }
+  wide_sum(
+    times(@ahead(ending, at + 1, used + 1), @match_chance(at, used)),
+    times(@ahead(ending, at + 1, used), @skip_chance(at)),
+  )
+}
+
+// What a share is divided by. It's only asked for where the ending is possible.
+pub spec fn Matching.total(self, ending: Int) -> Int? {
+  spec last = @pattern.size - 1
+  wide_sum(times(@behind(ending, last), @match_chance(ending, last)), none)
+}
+
+// The likelihood of the ways that skip the symbol at `at`, with `used` items before it.
+pub spec fn Matching.skipping(self, ending: Int, at: Int, used: Int) -> Int? {
+  times((try @behind(at, used)) + (try @ahead(ending, at + 1, used)), @skip_chance(at))
+}
+
+pub spec fn Matching.skip_terms(self, ending: Int, at: Int, total: Int) -> [LogNum] {
+  range_list(max(at + @pattern.size - 1 - ending, 0), min(at + 1, @pattern.size))
+    .map(used => divided(@skipping(ending, at, used), total))
+}
+
+pub spec fn Matching.skip_share(self, ending: Int, at: Int, total: Int) -> LogNum {
+  min(paired_sum(@skip_terms(ending, at, total)), one)
+}
+
+pub spec fn Matching.beginning_share(self, ending: Int, at: Int, total: Int) -> LogNum {
+  min(divided(times(@ahead(ending, at + 1, 1), @match_chance(at, 0)), total), one)
+}
+
+pub spec fn Matching.has_shares(self, ending: Int, found: Shares) -> Bool {
+  @total(ending) is some(total)
+    and found.skips.size == ending + 1
+    and found.beginnings.size == ending + 1
+    and every at in 0..=ending {
+      found.skips[at] == @skip_share(ending, at, total)
+        and found.beginnings[at] == @beginning_share(ending, at, total)
+    }
 }

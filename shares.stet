@@ -34,16 +34,31 @@ pub fn shares(
   require pattern.size >= 1, matched.size == skipped.size, 0 <= ending < track.size
   require track.all(symbol => symbol < skipped.size)
   require matched.all(by_item => pattern.all(item => item < by_item.size))
+  spec matching = Matching { track, pattern, matched, skipped }
+  claim if matching.ending(ending) == zero {
+    fails :impossible
+  } else if matching.lift() >= max_steps
+      or matching.ending(ending).log() < matching.lift() + trust_margin - max_steps {
+    fails :untrusted
+  } else {
+    succeeds and matching.has_shares(ending, result)
+  }
 
   likelihood = slide(track[..ending + 1], pattern, matched, skipped)[ending]
+  proof later_symbols_are_ignored(matching, ending + 1, ending, pattern.size - 1)
   if likelihood.is_zero() { fail :impossible }
   least = least_trusted(track, pattern, matched, skipped) else fail :untrusted
   if likelihood < least { fail :untrusted }
   trellis = trellis_to(track, pattern, matched, skipped, ending) else fail :impossible
+  proof zeros_stay_zero(matching, ending, pattern.size - 1)
   trellis.shares()
 }
 
 fn Trellis.shares(self) -> Shares {
+  spec matching = @matching()
+  proved require matching.total(@ending) is not none
+  claim matching.has_shares(@ending, result)
+
   (count, size) = (@pattern.size, @ending + 1)
   var kept: List<Column<Wide>> = [Column { at: 0, states: [0] }]
   var skips = List.filled(size, zero), beginnings = List.filled(size, zero), total: Wide = 0
@@ -54,12 +69,27 @@ fn Trellis.shares(self) -> Shares {
   var next = copy ahead, terms = List.filled(count, zero)
   ahead[count] = 0
   for at in reverse 0..size {
+    invariant are_stacked(kept, at), every column in kept { @has_sums(column) }
+    invariant at == size or wide_log(total) == matching.total(@ending)
+    invariant ahead.size == count + 1, next.size == count + 1
+    invariant every used in 0..=min(at, count) {
+      wide_log(ahead[used]) == matching.ahead(@ending, at, used)
+    }
+
+    invariant every used in 0..at + count - size { next[used] == wide_zero }
+    invariant every i in 0..at { beginnings[i] == zero }
+    invariant every i in at..size {
+      skips[i] == matching.skip_share(@ending, i, total)
+        and beginnings[i] == matching.beginning_share(@ending, i, total)
+    }
+
     states = @pop_sums(edit kept, at).states
     (first, end, matches, skip) = (@first(at), @end(at), @matches(at), @skip(at))
     if at == @ending { total = wide_mul(states[0], matches[0]) }
 
     // Rounding can take a share a little over one.
     narrow_each(edit terms[first..end], states, ahead[first..end], skip, total)
+    prove terms[first..end] == matching.skip_terms(@ending, at, total)
     skips[at] = min(sum(terms[first..end]), one)
     if first == 0 {
       beginnings[at] = min(narrowed(0, ahead[1], matches[0], total), one)
@@ -75,10 +105,28 @@ fn Trellis.shares(self) -> Shares {
   Shares { skips, beginnings }
 }
 
+spec fn Trellis.has_sums(self, column: Column<Wide>) -> Bool {
+  column.at <= @ending
+    and column.states.size == @end(column.at) - @first(column.at)
+    and every i in 0..column.states.size {
+      wide_log(column.states[i]) == @matching().behind(column.at, @first(column.at) + i)
+    }
+}
+
 // Returns the column at `goal`, from the last one that was kept. Goals have to count down by one.
 fn Trellis.pop_sums(self, edit kept: List<Column<Wide>>, goal: Size) -> Column<Wide> {
+  proved require goal <= @ending,
+    are_stacked(kept, goal + 1),
+    every column in kept { @has_sums(column) }
+  claim result.at == goal, @has_sums(result)
+  claim are_stacked(kept, goal), every column in kept { @has_sums(column) }
+
   var column = kept.pop() else panic("the first column is kept until it's the goal")
   while column.at < goal {
+    decreases goal - column.at
+    invariant column.at <= goal, @has_sums(column)
+    invariant are_stacked(kept, column.at), every earlier in kept { @has_sums(earlier) }
+
     next = @next_sums(column)
     if @is_kept(column.at, goal) { kept.push(column) }
     column = next
@@ -88,6 +136,9 @@ fn Trellis.pop_sums(self, edit kept: List<Column<Wide>>, goal: Size) -> Column<W
 }
 
 fn Trellis.next_sums(self, column: Column<Wide>) -> Column<Wide> {
+  proved require column.at < @ending, @has_sums(column)
+  claim result.at == column.at + 1, @has_sums(result)
+
   (at, states) = (column.at, column.states[..])
   (matches, skip, last) = (@matches(at), @skip(at), states.size - 1)
 
@@ -97,4 +148,27 @@ fn Trellis.next_sums(self, column: Column<Wide>) -> Column<Wide> {
   either_each(edit moved[..last], states[..last], matches[..last], states[1..], skip)
   if moved.size > last { moved[last] = wide_mul(states[last], matches[last]) }
   Column { at: at + 1, states: next }
+}
+
+proof fn later_symbols_are_ignored(matching: Matching, size: Int, at: Int, used: Int) {
+  require 0 <= at <= size <= matching.track.size
+  decreases at
+
+  spec shorter = Matching { ..matching, track: matching.track[..size] }
+  claim shorter.state(at, used) == matching.state(at, used)
+
+  if at > 0 and used > 0 {
+    later_symbols_are_ignored(matching, size, at - 1, used - 1)
+    later_symbols_are_ignored(matching, size, at - 1, used)
+  }
+}
+
+proof fn zeros_stay_zero(matching: Matching, at: Int, used: Int) {
+  decreases at
+  claim if matching.behind(at, used) is none { matching.state(at, used) == zero }
+
+  if at > 0 and used > 0 {
+    zeros_stay_zero(matching, at - 1, used - 1)
+    zeros_stay_zero(matching, at - 1, used)
+  }
 }

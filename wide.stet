@@ -13,8 +13,42 @@ const wide_zero = -wide_top - (1 << 40)
 
 type Wide = Int where wide_zero <= it <= wide_top
 
+// In claims, a logarithm is an optional, and zero's is none.
+spec fn wide_log(log: Int) -> Int? {
+  if log == wide_zero { none } else { log }
+}
+
+spec fn is_wide(log: Int?) -> Bool { (log else 0).abs() <= wide_top }
+
+pub spec fn wide_sum(a: Int?, b: Int?) -> Int? {
+  opaque
+
+  claim (result is none) == (a is none and b is none), is_wide(result)
+
+  max(min(try table_sum(a, b), wide_top), -wide_top)
+}
+
+pub spec fn table_sum(a: Int?, b: Int?) -> Int? {
+  x = a else return b
+  y = b else return a
+  max(x, y) + gaussian.correction(u32(min((x - y).abs(), last_gap)))
+}
+
+// Whether `sum` is before × match_chance + here × skip.
+spec fn is_either(sum: Int, before: Int, match_chance: LogNum, here: Int, skip: LogNum) -> Bool {
+  if is_wide(wide_log(before)) and is_wide(wide_log(here)) {
+    wide_log(sum) == wide_sum(times(wide_log(before), match_chance), times(wide_log(here), skip))
+  }
+}
+
+pub spec fn divided(log: Int?, total: Int) -> LogNum {
+  if log is some(steps) { from_steps(saturated(steps - total)) } else { zero }
+}
+
 // Returns before × match_chance + here × skip.
 inline fn wide_either(before: Wide, match_chance: LogNum, here: Wide, skip: LogNum) -> Wide {
+  claim is_either(result, before, match_chance, here, skip)
+
   moved = if match_chance.is_zero() { wide_zero } else { before + match_chance.log() }
   stayed = if skip.is_zero() { wide_zero } else { here + skip.log() }
   (high, low) = (max(moved, stayed), min(moved, stayed))
@@ -33,11 +67,16 @@ simd fn either_each(
   skip: LogNum,
 ) {
   require before.size == out.size, matches.size == out.size, here.size == out.size
+  claim every i in 0..out.size { is_either(out[i], before[i], matches[i], here[i], skip) }
 
   simd.enable_gathers()
   simd512.enable()
   var at: Size = 0
   while at + 8 <= out.size {
+    decreases out.size - at
+    invariant at <= out.size,
+      every i in 0..at { is_either(out[i], before[i], matches[i], here[i], skip) }
+
     var row: [Wide; 8] = [0; 8]
     for k in 0..8 {
       row[k] = wide_either(before[at + k], matches[at + k], here[at + k], skip)
@@ -59,6 +98,7 @@ inline fn narrowed(a: Wide, b: Wide, chance: LogNum, total: Wide) -> LogNum {
 
 simd fn narrow_each(edit out: [LogNum], a: [Wide], b: [Wide], chance: LogNum, total: Wide) {
   require a.size == out.size, b.size == out.size
+  claim every i in 0..out.size { out[i] == narrowed(a[i], b[i], chance, total) }
 
   for i in 0..out.size { out[i] = narrowed(a[i], b[i], chance, total) }
 }
