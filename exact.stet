@@ -121,3 +121,22 @@ pub spec fn late_matches(way: [Bool], count: Int) -> Int {
   if count <= 0 or way.size == 0 { return 0 }
   late_matches(way[..way.size - 1], count - 1) + if way[way.size - 1] { 1 } else { 0 }
 }
+
+// Picks out the ways that a share counts.
+pub spec type Mark = every_way | skip(Int) | beginning(Int)
+
+pub spec fn Mark.is_on(self, way: [Bool], at: Int) -> Bool {
+  spec first = at - way.size
+  match self {
+    :every_way => true
+    :skip(place) => first <= place < at and not way[place - first]
+    :beginning(place) => way.size > 0 and first == place
+  }
+}
+
+// The part of an ending's exact likelihood that comes from the marked ways, shifted by `eighths`.
+pub spec fn portion(matching: Matching, ending: Int, mark: Mark, eighths: Int) -> Int {
+  followed_by(ways(ending, matching.pattern.size - 1), true).sum(way => {
+    if mark.is_on(way, ending + 1) { way_worth(matching, way, ending + 1, eighths) } else { 0 }
+  })
+}

@@ -18,7 +18,7 @@ spec fn wide_log(log: Int) -> Int? {
   if log == wide_zero { none } else { log }
 }
 
-spec fn is_wide(log: Int?) -> Bool { (log else 0).abs() <= wide_top }
+pub spec fn is_wide(log: Int?) -> Bool { (log else 0).abs() <= wide_top }
 
 pub spec fn wide_sum(a: Int?, b: Int?) -> Int? {
   opaque

@@ -104,6 +104,21 @@ pub proof fn is_negligible(at: Int, small: Int) {
   worth_grows(small, at - 8 * last_gap)
 }
 
+// The table's error, for two terms whose logarithms have no range.
+pub proof fn adding_logs(at: Int, gap: Int) {
+  require -3 * near / 2 <= at - 8 * gap <= at <= 3 * near / 2
+
+  spec sum = at + 8 * correction(u32(min(gap, last_gap)))
+  claim worth(sum - error_per_add) <= worth(at) + worth(at - 8 * gap) <= worth(sum + error_per_add)
+
+  if gap <= last_gap {
+    surveyed(survey, at, gap)
+  } else {
+    is_negligible(at, at - 8 * gap)
+    worth_grows(at - error_per_add, at)
+  }
+}
+
 // It's so for any `shift`, which lets the errors of several additions be chained.
 pub proof fn adding(a: LogNum, b: LogNum, shift: Int) {
   require -near <= shift <= near
@@ -115,13 +130,7 @@ pub proof fn adding(a: LogNum, b: LogNum, shift: Int) {
   if a.steps() is some(x) and b.steps() is some(y) {
     spec (at, gap) = (8 * max(x, y) + shift, (x - y).abs())
     spec rise = correction(u32(gap))
-    if gap <= last_gap {
-      surveyed(survey, at, gap)
-    } else {
-      is_negligible(at, at - 8 * gap)
-      worth_grows(at - error_per_add, at)
-    }
-
+    adding_logs(at, gap)
     worth_grows(
       8 * lognum.saturated(max(x, y) + rise) + shift - error_per_add,
       at + 8 * rise - error_per_add,
