@@ -140,3 +140,19 @@ pub spec fn portion(matching: Matching, ending: Int, mark: Mark, eighths: Int) -
     if mark.is_on(way, ending + 1) { way_worth(matching, way, ending + 1, eighths) } else { 0 }
   })
 }
+
+pub const billion = 1_000_000_000
+
+// Whether a share is as good as `shares` promises. The exact share is part / whole, so both sides
+// of each comparison are multiplied by a billion wholes. Sixteen eighths are 2 steps.
+pub spec fn is_share(share: LogNum, matching: Matching, ending: Int, mark: Mark) -> Bool {
+  spec (part, whole) = (portion(matching, ending, mark, 0), likelihood(matching, ending))
+  spec (error, allowance) = (16 * (ending + 1), (ending + 1) * whole)
+  steps = share.steps() else return part == 0
+  part > 0
+    and share <= lognum.one
+    and billion * part
+      <= billion * portion(matching, ending, :every_way, 8 * steps + error) + allowance
+    and billion * portion(matching, ending, :every_way, 8 * steps)
+      <= billion * portion(matching, ending, mark, error) + allowance
+}

@@ -1,13 +1,15 @@
 // Laws about the package, stated as a user would see them. This file is only here for its proofs.
 import ./exact { doubling, shifted, worth }
-import ./lognum { LogNum, Matching, Steps, Way, largest, one, zero }
+import ./lognum { LogNum, Matching, NoShares, Shares, Steps, Way, largest, one, zero }
 import ./proofs/add_error
 import ./proofs/best_way
 import ./proofs/ceiling
 import ./proofs/float_error
+import ./proofs/share_error
 import ./proofs/slide_error
 import ./proofs/sum_error
 import ./proofs/ways
+import ./proofs/weights
 import ./quick_log
 
 pub proof fn numbers_compare_as_their_logarithms(a: LogNum, b: LogNum) {
@@ -255,4 +257,69 @@ pub fn no_way_is_likelier_or_ties_later(
   }
 
   answer
+}
+
+pub fn every_share_is_within_its_error(
+  track: [u8],
+  pattern: [u8],
+  matched: [List<LogNum>],
+  skipped: [LogNum],
+  ending: Int,
+) -> Shares {
+  spec matching = Matching { track, pattern, matched, skipped }
+  claim if succeeds {
+    result.skips.size == ending + 1
+      and result.beginnings.size == ending + 1
+      and every at in 0..=ending {
+        exact.is_share(result.skips[at], matching, ending, :skip(at))
+          and exact.is_share(result.beginnings[at], matching, ending, :beginning(at))
+      }
+  }
+
+  found = lognum.shares(track, pattern, matched, skipped, ending)
+  proof if matching.total(ending) is some(total) {
+    prove every at in 0..=ending {
+      exact.is_share(found.skips[at], matching, ending, :skip(at))
+        and exact.is_share(found.beginnings[at], matching, ending, :beginning(at))
+    } by {
+      share_error.both_shares_are_right(matching, ending, at, total)
+    }
+  }
+
+  found
+}
+
+// Returns `slide`'s answer for the ending, the limit, and any reason that there are no shares.
+pub fn shares_are_refused_just_where_sliding_is_untrusted(
+  track: [u8],
+  pattern: [u8],
+  matched: [List<LogNum>],
+  skipped: [LogNum],
+  ending: Int,
+) -> (LogNum, LogNum?, NoShares?) {
+  spec matching = Matching { track, pattern, matched, skipped }
+  claim if exact.likelihood(matching, ending) == 0 {
+    result.2 == :impossible
+  } else if result.1 is some(least) and result.0 >= least {
+    result.2 is none
+  } else {
+    result.2 == :untrusted
+  }
+
+  answer = lognum.slide(track, pattern, matched, skipped)[ending]
+  limit = lognum.least_trusted(track, pattern, matched, skipped)
+  proof ways.endings_agree_on_zero(matching, ending)
+  _ = lognum.shares(track, pattern, matched, skipped, ending) catch reason {
+    return (answer, limit, reason)
+  }
+
+  (answer, limit, none)
+}
+
+// The laws about the likeliest way compare logarithms, and those about sums add worths.
+pub proof fn a_way_is_worth_its_exact_product(matching: Matching, way: [Bool], at: Size) {
+  claim exact.way_worth(matching, way, at, 0)
+    == if exact.way_steps(matching, way, at) is some(steps) { worth(8 * steps) } else { 0 }
+
+  weights.worth_follows_steps(matching, way, at, 0)
 }

@@ -2,7 +2,7 @@
 
 part of lognum
 
-proof fn paired_is_at_least_each(terms: [LogNum]) {
+pub proof fn paired_is_at_least_each(terms: [LogNum]) {
   decreases terms.size
   claim every i in 0..terms.size { terms[i] <= paired_sum(terms) }
 
@@ -22,7 +22,7 @@ pub proof fn folded_is_at_least_each(terms: [LogNum]) {
   if terms.size > 1 { folded_is_at_least_each(folded(terms)) }
 }
 
-proof fn zeros_sum_to_zero(terms: [LogNum]) {
+pub proof fn zeros_sum_to_zero(terms: [LogNum]) {
   require every i in 0..terms.size { terms[i] == zero }
   decreases terms.size
   claim paired_sum(terms) == zero

@@ -1,16 +1,12 @@
 // Exact sums over some of a list of ways, times a wide logarithm, and how rounding affects those.
 
-import ../exact { Mark, error_per_add, way_steps, way_worth, worth }
+import ../exact { Mark, billion, error_per_add, way_steps, way_worth, worth }
 import ../lognum { Matching, is_wide, max_steps, table_sum, wide_sum }
 import ./add_error { near }
 import ./ratios { worth_grows }
 
 // No track is longer than this.
 pub const longest = 1 << 56
-
-// Up to this many symbols, no wide logarithm saturates. Beyond it, a share's stated error is over
-// one.
-pub const billion = 1_000_000_000
 
 // The most that one symbol can move a logarithm, in steps.
 pub const most_per_symbol = max_steps + 65_536
@@ -19,8 +15,9 @@ pub spec fn lifted(log: Int?, shift: Int) -> Int {
   if log is some(steps) { worth(8 * steps + shift) } else { 0 }
 }
 
-// The error of one wide sum, in eighths of a step. The larger one covers saturation. That's no use
-// as a bound, but it still shows which sums are zero.
+// The error of one wide sum, in eighths of a step. None saturates within a billion symbols. Beyond
+// that a share's stated error is over one, and the larger slack only has to show which sums are
+// zero.
 pub spec fn slack(ending: Int) -> Int {
   if ending < billion { error_per_add } else { 1 << 35 }
 }

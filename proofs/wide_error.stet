@@ -71,7 +71,7 @@ pub proof fn behind_is_close(matching: Matching, ending: Int, at: Int, used: Int
 
 // The error of this many wide sums.
 pub spec fn errors(ending: Int, count: Int) -> Int {
-  if ending < weights.billion { exact.error_per_add * count } else { (1 << 35) * count }
+  if ending < exact.billion { exact.error_per_add * count } else { (1 << 35) * count }
 }
 
 // The marked ways to one ending.
