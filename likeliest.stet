@@ -92,8 +92,6 @@ fn Trellis.pop_best(self, edit kept: List<Column<i128>>, goal: Size) -> Column<i
   var column = kept.pop() else panic("the first column is kept until it's the goal")
   while column.at < goal {
     decreases goal - column.at
-    invariant column.at <= goal, @has_best(column)
-    invariant are_stacked(kept, column.at), every earlier in kept { @has_best(earlier) }
 
     next = @next_best(column)
     if @is_kept(column.at, goal) { kept.push(column) }

@@ -69,15 +69,12 @@ fn Trellis.shares(self) -> Shares {
   var next = copy ahead, terms = List.filled(count, zero)
   ahead[count] = 0
   for at in reverse 0..size {
-    invariant are_stacked(kept, at), every column in kept { @has_sums(column) }
     invariant at == size or wide_log(total) == matching.total(@ending)
-    invariant ahead.size == count + 1, next.size == count + 1
     invariant every used in 0..=min(at, count) {
       wide_log(ahead[used]) == matching.ahead(@ending, at, used)
     }
 
     invariant every used in 0..at + count - size { next[used] == wide_zero }
-    invariant every i in 0..at { beginnings[i] == zero }
     invariant every i in at..size {
       skips[i] == matching.skip_share(@ending, i, total)
         and beginnings[i] == matching.beginning_share(@ending, i, total)
@@ -124,8 +121,6 @@ fn Trellis.pop_sums(self, edit kept: List<Column<Wide>>, goal: Size) -> Column<W
   var column = kept.pop() else panic("the first column is kept until it's the goal")
   while column.at < goal {
     decreases goal - column.at
-    invariant column.at <= goal, @has_sums(column)
-    invariant are_stacked(kept, column.at), every earlier in kept { @has_sums(earlier) }
 
     next = @next_sums(column)
     if @is_kept(column.at, goal) { kept.push(column) }

@@ -22,7 +22,6 @@ proof fn best_is_a_way(matching: Matching, at: Int, used: Int) {
   if used > 0 {
     spec earlier = if matching.is_match_best(at - 1, used) { used - 1 } else { used }
     best_is_a_way(matching, at - 1, earlier)
-    prove way[..way.size - 1] == best_way(matching, at - 1, earlier)
   }
 }
 
@@ -75,13 +74,9 @@ proof fn none_is_later(matching: Matching, way: [Bool], at: Int, more: Int, used
 
   if used > 0 and back > 0 and way.last() is some(is_match) {
     spec (earlier, before) = (way[..way.size - 1], if is_match { more - 1 } else { more })
-    spec (best, fewer) = (
-      best_way(matching, at, used),
-      if matching.is_match_best(at - 1, used) { used - 1 } else { used },
-    )
+    spec fewer = if matching.is_match_best(at - 1, used) { used - 1 } else { used }
     none_beats_it(matching, earlier, at - 1, before)
     none_is_later(matching, earlier, at - 1, before, fewer, back - 1)
-    prove best[..best.size - 1] == best_way(matching, at - 1, fewer)
   }
 }
 
@@ -102,7 +97,6 @@ pub proof fn answer_is_possible(matching: Matching, ending: Int) {
 
   best_is_a_way(matching, ending, last)
   skips_describe_it(matching, ending, last)
-  prove way[..way.size - 1] == best_way(matching, ending, last)
 }
 
 pub proof fn answer_is_best(matching: Matching, other: [Bool], ending: Int, back: Int) {
@@ -115,11 +109,9 @@ pub proof fn answer_is_best(matching: Matching, other: [Bool], ending: Int, back
   }
 
   spec (earlier, last) = (other[..other.size - 1], matching.pattern.size - 1)
-  spec way = answer(matching, ending)
   none_beats_it(matching, earlier, ending, last)
   if way_steps(matching, other, ending + 1) is some(steps)
       and matching.best_ending(ending) == steps {
     none_is_later(matching, earlier, ending, last, last, back - 1)
-    prove way[..way.size - 1] == best_way(matching, ending, last)
   }
 }

@@ -77,13 +77,6 @@ proof fn skips_are_close(goal: Goal, at: Int, count: Int, shift: Int) {
   if count > 0 {
     skips_are_close(goal, at, count - 1, shift)
     skipping_is_close(goal, at, count - 1, shift)
-    spec earlier = skip_logs(goal, at, min(at + 1, count - 1))
-    spec log = goal.matching.skipping(goal.ending, at, count - 1)
-    prove if log is none {
-      logs == earlier or logs == earlier + [log]
-    } else {
-      logs == earlier + [log]
-    }
   }
 }
 
@@ -210,7 +203,6 @@ proof fn saturation_is_lost(count: Int, size: Int, low: Int, high: Int, whole: I
   use_drop(under_a_billionth, high)
   worth_grows(low, high - 31 * exact.doubling)
   prove billion * worth(low) <= whole
-  prove count * (billion * worth(low)) <= size * whole
 }
 
 proof fn only_impossible_is_zero(goal: Goal, total: Int) {
@@ -224,7 +216,6 @@ proof fn only_impossible_is_zero(goal: Goal, total: Int) {
   lognum.paired_is_at_least_each(terms)
   if logs.all(log => log is none) {
     lognum.zeros_sum_to_zero(terms)
-    prove raised(logs, error) == 0 and raised(logs, -error) == 0
   } else {
     prove raised(logs, -error) > 0
   }
@@ -295,7 +286,6 @@ proof fn share_is_right(goal: Goal, total: Int) {
     portion_grows(matching, ending, :every_way, 8 * capped, 8 * capped + 16 * size)
     if ending >= billion {
       portion_grows(matching, ending, :every_way, 8 * capped, 0)
-      prove billion * whole <= size * whole
     } else {
       if steps < 0 {
         never_too_small(goal, total, steps)

@@ -93,6 +93,7 @@ pub proof fn weight_grows(batch: Batch, low: Int, high: Int) {
   claim batch.weight(0, low) <= batch.weight(0, high)
 
   prove every way in batch.ways { batch.term(way, 0, low) <= batch.term(way, 0, high) } by {
+    // Both sides are the same product, shifted.
     worth_follows_steps(batch.matching, way, batch.at, low)
     worth_follows_steps(batch.matching, way, batch.at, high)
     if way_steps(batch.matching, way, batch.at) is some(steps) {
@@ -114,6 +115,7 @@ pub proof fn adding_weights(batch: Batch, a: Int?, b: Int?, ending: Int, shift: 
       <= batch.term(way, a, shift) + batch.term(way, b, shift)
       <= batch.term(way, sum, higher)
   } by {
+    // All four terms are one way's product times a factor, so they compare as the factors do.
     term_follows_steps(batch, way, a, shift)
     term_follows_steps(batch, way, b, shift)
     term_follows_steps(batch, way, sum, lower)

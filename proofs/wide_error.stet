@@ -62,6 +62,7 @@ pub proof fn behind_is_close(matching: Matching, ending: Int, at: Int, used: Int
       behind_is_close(matching, ending, at - 1, used, shift + 8 * steps)
     }
 
+    // Neither term is near enough to an end of the range to saturate.
     behind_is_within(matching, at - 1, used - 1)
     behind_is_within(matching, at - 1, used)
     adding_wide(moved, stayed, ending, shift - errors(ending, at - 1))
@@ -131,8 +132,6 @@ proof fn marks_stay(goal: Goal, at: Int, used: Int, is_match: Bool, factor: Int?
     after.term(way + [is_match], factor, shift) == before.term(way, times(factor, chance), shift)
   } by {
     each_is_listed_once(way, at, used)
-    prove (way + [is_match])[..way.size] == way
-    prove goal.mark.is_on(way + [is_match], at + 1) == goal.mark.is_on(way, at)
   }
 }
 
@@ -171,11 +170,11 @@ proof fn state_is_balanced(goal: Goal, at: Int, used: Int, shift: Int) {
   )
   marks_stay(goal, at + 1, used, true, after_match, shift)
   marks_stay(goal, at + 1, used, false, after_skip, shift)
+
+  // Neither term is near enough to an end of the range to saturate.
   ahead_is_within(matching, ending, at + 2, used + 1)
   ahead_is_within(matching, ending, at + 2, used)
   adding_weights(goal.so_far(at + 1, used), moved, stayed, ending, shift)
-  ways_split(goal, at, used, moved, shift)
-  ways_split(goal, at, used, stayed, shift)
   ways_split(goal, at, used, matching.ahead(ending, at + 1, used), lower)
   ways_split(goal, at, used, matching.ahead(ending, at + 1, used), higher)
 }
