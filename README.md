@@ -29,6 +29,8 @@ A `LogNum` is zero, or lies between 7.06e-9865 (`smallest`) and 1.42e9864 (`larg
 | `mul_each`, `add_each`, `add_scaled` | a × b, a + b or total + term × factor, along slices of one size | As for single numbers |
 | `slide(track, pattern, matched, skipped)` | The likelihood that a pattern ends at each symbol of a track, summed over every way of skipping symbols | 0.625 for each symbol up to there, from `least_trusted` up |
 | `least_trusted`, with the same arguments | The least of those likelihoods that's sure to be within that error, or none | |
+| `likeliest_way`, with those and an `ending` | Where the likeliest way to that ending begins, what it skips and its likelihood, or none | 0 |
+| `shares`, with those and an `ending` | Each place's share of that ending's likelihood, from ways that skip it and from ways that begin there | 2, plus 10^-9 of the whole, for each symbol up to and including the ending |
 | `from_f64`, `from_ln`, `from_log2` | The nearest number, or either neighbor if it's all but a tie | 0.50001 |
 | `to_f64`, `ln`, `log2`, `log10` | A float. `to_f64` gives none if an F64 can't hold it | The float's own rounding |
 | `from_steps`, `steps`, `from_bits`, `bits` | The exact logarithm, or the stored bits | 0 |
@@ -41,6 +43,41 @@ A `LogNum` is zero, or lies between 7.06e-9865 (`smallest`) and 1.42e9864 (`larg
 - **On a long track, `slide`'s stated error is wide.** It's 3.4% at the 5,000th symbol, and a factor of 740 at the millionth. The demo's skips are rare, and its errors measure about 0.05%. But where a skip's chance is near one, `slide` keeps a running total that loses small terms, and `least_trusted` doesn't warn of that. With a chance of one, an answer can be 4% too small after 100,000 symbols, and five times too small after a million.
 - **Add many terms with `sum`.** A running total gains error with each `add`, and ignores any term under about 1/190,000 of itself.
 - **Use the slice calls for independent numbers.** `mul` and `add` are tuned for chains, where each result waits for the last. Your own loop of them isn't vectorized, and slows down further if zeros, or terms over 2^18 apart, come at random.
+
+## Where the skips lie
+`slide` says where a pattern ends. Two more calls say how it got to an *ending*, which is a place in the track, counted from 0. A *way* begins with the first item's match, and its last item matches at the ending. It's possible if none of its chances is zero.
+
+```stet
+import me/lognum
+
+fn main() {
+  track: List<u8> = [0, 1, 0, 2, 0]
+  pattern: List<u8> = [0, 0, 0]
+  matched = [0.5, 0.125, 0.25].map(chance => List.filled(1, lognum.from_f64(chance)))
+  skipped = [0.0625, 0.5, 0.125].map(chance => lognum.from_f64(chance))
+
+  if lognum.likeliest_way(track, pattern, matched, skipped, 4) is some(way) {
+    Console.print("{way.beginning} {way.skips} {way.likelihood}")  // 2 [] 6.2500e-2
+  }
+
+  shares = lognum.shares(track, pattern, matched, skipped, 4) catch reason {
+    match reason {
+      :impossible => Console.print("no way ends there")
+      :untrusted => Console.print("the likelihood is too near an end of the range")
+    }
+
+    return
+  }
+
+  Console.print("{shares.skips[3]} {shares.beginnings[2]}")  // 1.5458e-1 8.0757e-1
+}
+```
+
+- **The likeliest way is exact.** Ways compare by the exact products of their stored chances, even beyond the range, so every possible ending has one. Of ways that tie, it's the one whose items match latest. Its likelihood is that product, or the nearer end of the range if the whole product is beyond it.
+- **One way is only a guess, so look at the shares too.** No share is over one, and a share is zero just when no possible way has that skip or that beginning.
+- **A share's stated error grows with the ending.** It's 11% of the share at the 5,000th symbol, and no use on a very long track. Real errors are far smaller: on 400 of the demo's timbers, no share was off by 0.0002. Where every chance is the same, roundings add up, and 1,000 items can put a share 0.4% out. A skip's chance near one loses small terms, as it does in `slide`.
+- **`shares` fails with `:untrusted`** if the ending is possible, but `slide`'s answer for it is below `least_trusted`, or there's no limit. That's the whole track's limit, so to leave out later symbols, pass `track[..ending + 1]`.
+- Both take odds and chances of zero. An ending outside the track panics.
 
 ## The demo
 It makes up a master chronology of 5,000 years and 20 timbers of 1,000 rings. It slides each timber along the master, sums over every way that rings could be missing, and ranks the years for its last ring. Timbers are dated on all cores. demo/growth.stet has the model, and `--help` lists the options.
@@ -57,6 +94,16 @@ It makes up a master chronology of 5,000 years and 20 timbers of 1,000 rings. It
 
 The runners-up are nearby years, because a ring that's missing just under the bark leaves little evidence.
 
+`--explain` adds a block for each timber's first date. It has the likeliest way's first year and missing years, each with its share, and then any other years whose share of skips is at least 10%.
+
+    $ tmp/timber --samples 1 --explain | tail -6
+    Timber 1 grew from 3395 (100%) to 4398.
+      missing 3506 (59%), after ring 111
+      missing 3559 (29%), after ring 163
+      missing 3624 (32%), after ring 227
+      missing 4241 (48%), after ring 843
+      also possible: 3505 (15%), 3509 (13%), 3562 (29%), 3564 (21%), 3625 (11%), 3626 (19%), 4242 (23%)
+
 ## Speed
 These are from a shared 4-core x86-64 server with AVX-512, where times vary by about a fifth.
 
@@ -64,17 +111,23 @@ These are from a shared 4-core x86-64 server with AVX-512, where times vary by a
 |-|-|
 | Dating 400 timbers against 8,000 years (`--years 8000 --samples 400`) | 0.3 s and 2.2 MB, or 1.1 s on one core |
 | The same without AVX-512 | 0.4 s |
+| `likeliest_way` and then `shares`, for 1,000 items that end on the 300,000th symbol | 1 s and 2 s, in 18 MB. `shares` takes 3.3 s without AVX-512 |
 | A product and then a sum, each waiting for the last | 5 ns, or 1.5 ns if the terms are over 2^18 apart |
 | A product along slices | 0.2 ns, against 1 ns in a loop of `mul` |
 | A sum along slices | 0.5 to 0.7 ns, against 2 ns in a loop of `add` |
 | `from_f64` | Under 4 ns |
 
-`slide`'s time grows with the pattern's size times the number of places where it fits in the track, so a pattern that's nearly as long as its track is quick. It's fastest when every chance is between 2^-64 and 2^64. If one isn't, or is zero, it takes up to about three times as long, and 4 bytes for each item of the pattern and each row of `matched`. `least_trusted` takes 1 or 2 ns for each symbol of the track, and about 1 ns for each item of the pattern and each row of `matched`. To time your own machine:
+`slide`'s time grows with the pattern's size times the number of places where it fits in the track, so a pattern that's nearly as long as its track is quick. It's fastest when every chance is between 2^-64 and 2^64. If one isn't, or is zero, it takes up to about three times as long, and 4 bytes for each item of the pattern and each row of `matched`. `least_trusted` takes 1 or 2 ns for each symbol of the track, and about 1 ns for each item of the pattern and each row of `matched`.
+
+The times of `likeliest_way` and `shares` grow with the pattern's size times the number of places where it fits up to the ending. Later symbols are only read to check them and to find the limit. With t symbols up to the ending, `likeliest_way` keeps about 32 × √t bytes for each item, or for each of those places if they're fewer. `shares` keeps half that, and its answer takes 8 bytes a symbol. Both also take 4 bytes for each item and each row of `matched`.
+
+To time your own machine:
 
     stet build bench/main.stet -o tmp/bench && tmp/bench
     stet build bench/caller.stet -o tmp/caller && tmp/caller
     stet build bench/slide.stet -o tmp/slide && tmp/slide
     stet build bench/trust.stet -o tmp/trust && tmp/trust
+    stet build bench/explain.stet -o tmp/explain && tmp/explain
 
 ## What's proved
 For all inputs, by the claims on each function and the laws in proved.stet. "Exact" means the integer arithmetic in exact.stet, which never rounds, and whose doubling is proved to be 2 to twelve digits. It starts from the stored numbers, so it leaves out the error of converting them.
@@ -94,6 +147,13 @@ For all inputs, by the claims on each function and the laws in proved.stet. "Exa
 - The limit is 2^40 × `smallest` if each match and skip `add` up to at least three steps under one.
 - If s is at most 0.9 and G^n is at most 2^32000, there's a limit of at most 2^40 × G^n × `smallest`, however long the track is.
 
+**Where the skips lie**
+- `likeliest_way` gives a way just when one is possible. It's a possible way to that ending, with its skips in order, and its likelihood is its exact product, or the nearer end of the range.
+- No other way has a greater exact product, and none that ties matches any item later.
+- Every share is within its stated error of the exact share, and is at most one. It's zero just when the exact share is.
+- `shares` fails as impossible just when the exact likelihood is zero. Otherwise it fails as untrusted just when `slide`'s answer is below `least_trusted`, or there's no limit.
+- Nothing in either overflows or reads out of bounds.
+
 **Converting**
 - `from_f64` refuses just NaN, negative numbers and infinity, and `from_log2` and `from_ln` refuse just NaN and plus infinity, each with the right reason. Only 0, or a logarithm of minus infinity, becomes zero.
 - `from_log2` and `from_ln` are within 0.50001 of a step in range, and stop at the nearer end beyond it.
@@ -110,10 +170,11 @@ The proofs of `add`'s error and of the table for floats each rest on a constant 
 - `from_f64` on subnormals, and on the 1 float in 300 that's too near a tie for the table. Those go through std's `log2`.
 - The values that `to_f64`, `ln`, `log2` and `log10` give, when `to_f64` gives none, and printing.
 - That a larger term never makes `add` give less.
-- How the times of `slide` and `least_trusted` grow, which bench/slide.stet and bench/trust.stet check.
+- How the times of `slide` and `least_trusted` grow, which bench/slide.stet and bench/trust.stet check. bench/explain.stet checks the times of `likeliest_way` and `shares`, and their memory was measured by hand.
+- That the shares of the demo's timbers are within 0.002, which is tested against F64 logarithms, and what `--explain` lists.
 - That the vector instructions which a build chooses give these bits. test/full_size.sh runs them with and without AVX-512.
 - The demo's model of growth, that its chances keep `least_trusted` under `rank`'s limit, and what it prints. Its likelihoods are compared with a list of every pattern of missing rings for short samples, and with F64 logarithms for a thousand rings. Its output, and which problem it reports, are compared on one core and on four.
 
 Tests also compare the arithmetic with floats, and with the plain versions in plain.tests, which pin the bits of `add`'s table.
 
-That slices have matching sizes is checked at run time, as is that `slide` and `least_trusted` have a pattern and a chance for each symbol and item. A mismatch panics.
+That slices have matching sizes is checked at run time, as is that `slide` and the calls that take its arguments have a pattern and a chance for each symbol and item, and that an ending is in the track. A mismatch panics.

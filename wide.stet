@@ -92,6 +92,8 @@ simd fn either_each(
 // Returns a × b × chance / total, or the nearer end of the range if it's beyond that.
 inline fn narrowed(a: Wide, b: Wide, chance: LogNum, total: Wide) -> LogNum {
   steps = max(min(a + b + (chance.log() - total), max_steps), -max_steps)
+
+  // This has no branches, so that `narrow_each` is vectorized.
   place = u32(one_place + steps)
   LogNum { place: if (min(a, b) == wide_zero) | (chance.place == 0) { 0 } else { place } }
 }
