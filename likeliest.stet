@@ -77,6 +77,7 @@ spec fn Trellis.has_best(self, column: Column<i128>) -> Bool {
 
 inline fn exact_mul(log: i128, chance: LogNum) -> i128 {
   proved require is_exact(log)
+  claim never panics
 
   if log == no_way or chance.is_zero() { no_way } else { log + chance.log() }
 }
@@ -86,6 +87,7 @@ fn Trellis.pop_best(self, edit kept: List<Column<i128>>, goal: Size) -> Column<i
   proved require goal <= @ending,
     are_stacked(kept, goal + 1),
     every column in kept { @has_best(column) }
+  claim terminates
   claim result.at == goal, @has_best(result)
   claim are_stacked(kept, goal), every column in kept { @has_best(column) }
 

@@ -115,6 +115,7 @@ fn Trellis.pop_sums(self, edit kept: List<Column<Wide>>, goal: Size) -> Column<W
   proved require goal <= @ending,
     are_stacked(kept, goal + 1),
     every column in kept { @has_sums(column) }
+  claim terminates
   claim result.at == goal, @has_sums(result)
   claim are_stacked(kept, goal), every column in kept { @has_sums(column) }
 
