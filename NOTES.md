@@ -14,6 +14,7 @@ None.
 8. While a skip's chance is at most 0.9, no length of track takes `least_trusted` over 2^48 × G^n × `smallest`, or takes it away, so long as G^n is at most 2^32000. Here n is the pattern's size, and G is 1.01 × M / (1 − s), or 1 if that's less. M and s are the largest chances of a match and of a skip, among the symbols that the track uses and the items that the pattern uses.
 9. The likeliest way is a possible way to its ending, and no other way has a greater exact product.
 10. Every share that's given is within its stated error of the exact share, and zero always means impossible.
+11. A doubt is never over one, and for a list of up to a million likelihoods it's within 0.001 of the truth, even if their total is beyond the range. It's zero just when every likelihood outside the margin is, and there's none just when they're all zero.
 
 ## Other rules that a user would notice
 - `slide` doesn't refuse untrusted answers. Callers check them by `least_trusted`.
@@ -21,10 +22,12 @@ None.
 - `least_trusted` gives the lower of two limits, one that grows with the track and one that grows with the pattern, so a short track can have a limit where rule 8 promises none. Its time doesn't grow with the track's size times the pattern's.
 - Every possible ending has a likeliest way, even beyond the range. Of ways that tie, it's the one whose items match latest.
 - A possible ending's shares are refused just when `slide`'s answer for it is below `least_trusted`, or there's no limit. That's the limit for the whole track, so symbols after the ending can cause a refusal. An impossible ending is reported as impossible, with or without a limit.
+- `doubt`'s time grows no faster than the list's size.
 - Converting refuses a negative number, NaN and infinity. A finite logarithm beyond the range saturates, and a logarithm of minus infinity is zero.
 - A number prints with five significant digits and an exponent, as in `5.0000e-1`, and zero prints as `0`.
 - `bits` gives the logarithm in two's complement, with zero as 0x80000000. Users may save those, so they mustn't change.
 - In the demo, a timber must lie wholly within the master, and every year for its last ring is equally likely beforehand. Dates that tie are listed earliest first.
 - The demo exits with 1 if the master is too short for a timber, or if a timber's likelihood is too near the bottom of the range to trust, which takes about 8,700 rings. It reports the problem of the earliest timber that has one.
 - With `--explain`, the demo explains each timber's first date, and has no blank line between blocks. A year is "also possible" if its share of skips is at least 10% before rounding.
+- With `--margin`, the demo's doubt counts every year of the master, even one whose likelihood is too faint to rank. Saturation may have raised those, so for a timber of several thousand rings, a doubt that's all but zero can print far too large.
 - The demo prints the same on any number of cores.
