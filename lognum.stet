@@ -14,6 +14,7 @@ import ./gaussian { last_gap }
 import ./quick_log
 
 part convert
+part doubt
 part lanes
 part likeliest
 part matching

@@ -142,6 +142,17 @@ pub fn shares(
   (skips, beginnings)
 }
 
+// The doubt's logarithm to base 2, from running totals in floats.
+pub fn doubt(likelihoods: [LogNum], place: Int, margin: Int) -> F64? {
+  var outside = -F64.infinity(), total = -F64.infinity()
+  for at, likelihood in likelihoods {
+    total = log2_sum(total, likelihood.log2())
+    if (at - place).abs() > margin { outside = log2_sum(outside, likelihood.log2()) }
+  }
+
+  if total == -F64.infinity() { none } else { outside - total }
+}
+
 pub fn log2_sum(a: F64, b: F64) -> F64 {
   if a == -F64.infinity() { b } else { max(a, b) + (1.0 + (-(a - b).abs()).exp2()).log2() }
 }

@@ -1,5 +1,6 @@
-// Logarithms in 64 bits, for the sums behind `shares`. They add as the package's numbers do, and
-// they saturate too, but it takes over a billion symbols to reach an end of their range.
+// Logarithms in 64 bits, for the sums behind `shares` and `doubt`. They add as the package's
+// numbers do, and they saturate too, but it takes over a billion symbols to reach an end of their
+// range.
 //
 // 32 bits wouldn't do. The states after a place can saturate where those that `slide` works out
 // don't, so `least_trusted` doesn't vouch for them.
@@ -57,6 +58,8 @@ inline fn wide_either(before: Wide, match_chance: LogNum, here: Wide, skip: LogN
 }
 
 fn wide_mul(log: Wide, chance: LogNum) -> Wide { wide_either(log, chance, wide_zero, zero) }
+
+fn wide_add(a: Wide, b: Wide) -> Wide { wide_either(a, one, b, one) }
 
 // The compiler only vectorizes this if it's written in rows.
 simd fn either_each(
