@@ -27,6 +27,9 @@ timeout 60 "$dir/trust"
 stet build bench/explain.stet -o "$dir/explain"
 timeout 120 "$dir/explain"
 
+stet build bench/doubt.stet -o "$dir/doubt"
+timeout 60 "$dir/doubt"
+
 # These checksums, and the season's dates, are from the plain version of the package.
 stet build bench/caller.stet -o "$dir/caller"
 timeout 60 "$dir/caller" > "$dir/times"
