@@ -8,6 +8,7 @@ import ./growth
 import ./season { Timber }
 
 type Count = u32 where it >= 1
+type Margin = Int where it >= 0
 
 // Dates made-up timbers by matching their tree rings against a master chronology.
 data Options {
@@ -16,6 +17,7 @@ data Options {
   samples: Count = 20,    // how many timbers to date
   seed: Int = 1,          // chooses the climate and the trees
   explain: Bool = false,  // says where each timber's missing rings lie
+  margin: Margin?,        // adds the chance that a first date is out by more than this many years
 }
 
 Options is cli.Cli
@@ -25,7 +27,7 @@ fn main() -> u8 {
   var rng = random.new(options.seed)
   master = growth.make_master(edit rng, options.years)
   timbers = season.date_timbers(
-    rng, master, options.rings, options.samples, options.explain,
+    rng, master, options.rings, options.samples, options.explain, options.margin,
   ) catch problem {
     match problem {
       :master_too_short => Log.line(
@@ -38,9 +40,10 @@ fn main() -> u8 {
     return 1
   }
 
-  var rows: List<List<Text>> = [
-    ["timber", "missing", "true year", "likelihood", "first", "second", "third"],
-  ]
+  var headings: List<Text> = ["timber", "missing", "true year", "likelihood"]
+  if options.margin is not none { headings.push("doubt") }
+  headings.append(["first", "second", "third"])
+  var rows: List<List<Text>> = [headings]
 
   exact_count = timbers.count(timber => timber.dates[0].last_year == timber.last_year)
   var explained = List<Text>()
@@ -66,6 +69,7 @@ fn row(timber: Timber) -> List<Text> {
     "{timber.dates[0].likelihood}",
   ]
 
+  if timber.doubt is some(doubt) { cells.push(describe(doubt)) }
   for date in timber.dates {
     cells.push("{date.last_year + 1} ({describe(date.probability)})")
   }
@@ -73,8 +77,9 @@ fn row(timber: Timber) -> List<Text> {
   cells
 }
 
-// Shows a percentage, or a power of ten for what would otherwise print as 0.00%.
+// Shows a percentage, or a power of ten for what would otherwise print as 0.00%. Zero is 0.
 fn describe(probability: lognum.LogNum) -> Text {
+  if probability.is_zero() { return "0" }
   if probability.to_f64() is some(share) and share >= 0.0001 {
     "{(100.0 * share).to_fixed(2)}%"
   } else {

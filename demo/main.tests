@@ -54,6 +54,45 @@ test "each timber's first date is explained in order, even if it has no missing 
     """
 }
 
+test "--margin adds the doubt of each first date" {
+  (code, printed) = run_with("--samples 3 --rings 30 --margin 2")
+  expect code == 0
+  expect printed == """
+    Dating the last of 30 rings, in years 1 to 5000
+
+    timber  missing  true year  likelihood  doubt   first          second        third
+         1        1       4252  1.7696e-36  87.34%  3063 (12.51%)  4251 (9.77%)  3035 (9.62%)
+         2        0       1875  4.1107e-33  2.53%   1875 (95.88%)  1876 (1.57%)  304 (1.44%)
+         3        0       4251  5.8574e-36  1.95%   4251 (92.80%)  4252 (4.87%)  2254 (1.30%)
+
+    The true year came first for 2 of 3 timbers.
+
+    """
+}
+
+fn doubts_with(margin: Int) -> List<Text> {
+  printed = run_with("--samples 3 --rings 30 --margin {margin}").1
+  printed.lines()[3..6].map(line => Text(line.words().list()[4]))
+}
+
+test "a margin of 0 is the date alone, and one that covers the master leaves no doubt" {
+  expect doubts_with(0) == ["87.49%", "4.12%", "7.20%"]
+  expect doubts_with(each(5000, Int.max_value())) == ["0", "0", "0"]
+}
+
+test "--margin leaves the blocks of --explain as they are" {
+  options = "--years 600 --rings 300 --samples 2"
+  explained = run_with("{options} --explain").1
+  blocks = explained.trim_prefix(run_with(options).1)
+  expect blocks.starts_with("\nTimber 1 grew")
+  expect run_with("{options} --margin 1 --explain")
+    == (0, run_with("{options} --margin 1").1 + blocks)
+}
+
+test "a bad margin is refused" {
+  expect run_with("--margin {each("-1", "1.5", "two", "")}") == (2, "")
+}
+
 test "a master that's too short, or a timber with no rings, is refused" {
   expect run_with("--years 10") == (1, "")
   expect run_with("--rings 0") == (2, "")

@@ -1,5 +1,6 @@
 // Makes up a season's timbers and dates them, on all cores.
 
+import lognum { LogNum }
 import parallel
 import random
 import ./dating { Date }
@@ -12,6 +13,7 @@ pub data Timber {
   missing_count: Size,
   dates: List<Date>,
   explanation: Explanation? = none,
+  doubt: LogNum? = none,
 }
 
 pub type Problem = master_too_short | beyond_range
@@ -28,13 +30,15 @@ type Season {
 const most_at_once = 64
 
 // Returns the timbers in order, each with one to three dates. If `explains` is set, each one's
-// first date is explained. It fails with the problem of the earliest timber that has one.
+// first date is explained, and if there's a `margin`, that date gets a doubt. It fails with the
+// problem of the earliest timber that has one.
 pub fn date_timbers(
   take rng: random.Rng,
   master: [Class],
   ring_count: Size,
   timber_count: Size,
   explains: Bool = false,
+  margin: Int? = none,
 ) -> List<Timber> fails Problem {
   require ring_count >= 1
 
@@ -42,7 +46,7 @@ pub fn date_timbers(
     Season { rng },
     at_once: most_at_once,
     next: (edit season) => season.grow(master, ring_count, timber_count),
-    run: (take job) => date(job.0, job.1, master, explains),
+    run: (take job) => date(job.0, job.1, master, explains, margin),
     finish: (edit season, take timber) => season.add(timber),
   )
 
@@ -69,8 +73,21 @@ fn Season.grow(
   (@started, sample)
 }
 
-fn date(number: Size, sample: Sample, master: [Class], explains: Bool = false) -> Timber {
-  dates = dating.rank(dating.likelihoods(master, sample.rings), 3)
+fn date(
+  number: Size,
+  sample: Sample,
+  master: [Class],
+  explains: Bool = false,
+  margin: Int? = none,
+) -> Timber {
+  by_year = dating.likelihoods(master, sample.rings)
+  dates = dating.rank(by_year, 3)
+  doubt = if margin is some(years) and dates.first() is some(first) {
+    lognum.doubt(by_year, first.last_year, years) else panic("a ranked date is possible")
+  } else {
+    none
+  }
+
   explanation = if explains and dates.first() is some(first) {
     dating.explain(master, sample.rings, first.last_year)
   } else {
@@ -83,6 +100,7 @@ fn date(number: Size, sample: Sample, master: [Class], explains: Bool = false) -
     missing_count: sample.missing_count,
     dates,
     explanation,
+    doubt,
   }
 }
 

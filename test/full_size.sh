@@ -9,6 +9,11 @@ timeout 20 "$dir/timber" > "$dir/dates"
 grep -Fx '     1        4       4398  1.7538e-1128  4398 (98.70%)  4399 (1.29%)   4400 (1e-4)' "$dir/dates"
 grep -Fx 'The true year came first for 19 of 20 timbers.' "$dir/dates"
 
+code=0
+"$dir/timber" --margin -1 2> "$dir/log" || code=$?
+test "$code" = 2
+head -1 "$dir/log" | grep -F -e '--margin'
+
 # A likelihood that saturates is refused, and doesn't turn into a wrong date.
 code=0
 "$dir/timber" --rings 9000 --years 10000 --samples 1 2> "$dir/log" || code=$?
