@@ -72,7 +72,7 @@ fn expect_plain_doubt(likelihoods: [LogNum], place: Int, margin: Int) {
   expect (found is none) == (truth is none)
   if found is some(answer) and truth is some(log2) {
     expect answer <= one and (answer == zero) == (log2 == -F64.infinity())
-    error = (2.0 * sum_error_steps(likelihoods.size) + 2.0) / 65_536.0
+    error = (2.0 * sum_error_steps(likelihoods.size) + 1.875) / 65_536.0
     expect answer == zero or answer.log2().is_near(max(log2, smallest.log2()), error)
   }
 }

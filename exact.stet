@@ -156,3 +156,23 @@ pub spec fn is_share(share: LogNum, matching: Matching, ending: Int, mark: Mark)
     and billion * portion(matching, ending, :every_way, 8 * steps)
       <= billion * portion(matching, ending, mark, error) + allowance
 }
+
+// The exact sum of the terms that are more than `margin` from `place`, shifted by `eighths`.
+pub spec fn outside(terms: [LogNum], place: Int, margin: Int, eighths: Int) -> Int {
+  decreases terms.size
+
+  last = terms.last() else return 0
+  at = terms.size - 1
+  outside(terms[..at], place, margin, eighths)
+    + if (at - place).abs() > margin { shifted(last, eighths) } else { 0 }
+}
+
+// Whether a doubt is as good as `doubt` promises. The exact doubt is part / whole, so both sides of
+// each comparison are multiplied by the whole. Fifteen eighths are 1.875 steps.
+pub spec fn is_doubt(doubt: LogNum, terms: [LogNum], place: Int, margin: Int) -> Bool {
+  spec part = outside(terms, place, margin, 0)
+  spec error = 10 * lognum.rounds_of_pairs(terms.size) + 15
+  steps = doubt.steps() else return part == 0
+  0 < part <= total(terms, 8 * steps + error)
+    and (doubt == lognum.smallest or total(terms, 8 * steps - error) <= part)
+}

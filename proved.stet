@@ -4,6 +4,7 @@ import ./lognum { LogNum, Matching, NoShares, Shares, Steps, Way, largest, one, 
 import ./proofs/add_error
 import ./proofs/best_way
 import ./proofs/ceiling
+import ./proofs/doubt_error
 import ./proofs/float_error
 import ./proofs/share_error
 import ./proofs/slide_error
@@ -322,4 +323,15 @@ pub proof fn a_way_is_worth_its_exact_product(matching: Matching, way: [Bool], a
     == if exact.way_steps(matching, way, at) is some(steps) { worth(8 * steps) } else { 0 }
 
   weights.worth_follows_steps(matching, way, at, 0)
+}
+
+pub fn a_doubt_is_within_its_error(likelihoods: [LogNum], place: Int, margin: Int) -> LogNum? {
+  claim if result is some(doubt) { exact.is_doubt(doubt, likelihoods, place, margin) }
+
+  answer = lognum.doubt(likelihoods, place, margin)
+  proof if answer is some(doubt) {
+    doubt_error.quotient_is_close(likelihoods, place, margin, doubt)
+  }
+
+  answer
 }

@@ -35,7 +35,7 @@ pub proof fn zeros_sum_to_zero(terms: [LogNum]) {
   }
 }
 
-proof fn rounds_are_bit_width(count: Size) {
+pub proof fn rounds_are_bit_width(count: Size) {
   decreases count
   claim rounds_of_pairs(count) == max(count - 1, 0).bit_width()
 
