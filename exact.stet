@@ -176,3 +176,14 @@ pub spec fn is_doubt(doubt: LogNum, terms: [LogNum], place: Int, margin: Int) ->
   0 < part <= total(terms, 8 * steps + error)
     and (doubt == lognum.smallest or total(terms, 8 * steps - error) <= part)
 }
+
+// Whether a doubt is within 0.001 of part / whole, which is multiplied out in the same way.
+pub spec fn is_within_a_thousandth(
+  doubt: LogNum,
+  terms: [LogNum],
+  place: Int,
+  margin: Int,
+) -> Bool {
+  spec times_whole = if doubt.steps() is some(steps) { total(terms, 8 * steps) } else { 0 }
+  1000 * (times_whole - outside(terms, place, margin, 0)).abs() <= total(terms, 0)
+}

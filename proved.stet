@@ -335,3 +335,20 @@ pub fn a_doubt_is_within_its_error(likelihoods: [LogNum], place: Int, margin: In
 
   answer
 }
+
+pub fn a_doubt_among_a_million_is_within_a_thousandth(
+  likelihoods: [LogNum],
+  place: Int,
+  margin: Int,
+) -> LogNum? {
+  claim if likelihoods.size <= 1_000_000 and result is some(doubt) {
+    exact.is_within_a_thousandth(doubt, likelihoods, place, margin)
+  }
+
+  answer = lognum.doubt(likelihoods, place, margin)
+  proof if likelihoods.size <= 1_000_000 and answer is some(doubt) {
+    doubt_error.quotient_is_within_a_thousandth(likelihoods, place, margin, doubt)
+  }
+
+  answer
+}

@@ -1,9 +1,9 @@
 // The error of a doubt, which is a quotient of two wide sums.
 
-import ../exact { error_per_add, outside, total }
-import ../lognum { LogNum, max_steps, rounds_of_pairs, wide_paired_sum, wide_sum, zero }
+import ../exact { error_per_add, outside, total, worth }
+import ../lognum { LogNum, max_steps, rounds_of_pairs, wide_paired_sum }
 import ./add_error { near }
-import ./ratios { worth_grows }
+import ./ratios { Drop, use_drop, worth_grows }
 import ./sum_error { rounds_grow }
 import ./weights { adding_wide, lifted, longest }
 
@@ -100,5 +100,56 @@ pub proof fn quotient_is_close(terms: [LogNum], place: Int, margin: Int, doubt: 
     both_sums_are_close(terms, place, margin, 8 * steps + error)
     spec part_error = error_per_add * (rounds_of_pairs(terms.size) + 1)
     worth_grows(8 * low + part_error, 8 * (high + steps) + part_error)
+  }
+}
+
+// Up to a million terms take 20 rounds, so neither sum is out by more than 22 additions' error.
+const most_error = 22 * error_per_add
+const across_the_error: Drop = Drop(2 * most_error)
+
+proof fn error_is_under_a_thousandth(at: Int) {
+  require at.abs() <= near
+  claim 1000 * worth(at + most_error) <= 1001 * worth(at - most_error)
+
+  use_drop(across_the_error, at + most_error)
+}
+
+pub proof fn quotient_is_within_a_thousandth(
+  terms: [LogNum],
+  place: Int,
+  margin: Int,
+  doubt: LogNum,
+) {
+  require 0 <= place < terms.size <= 1_000_000, margin >= 0
+
+  spec sums = lognum.doubt_sums(terms, place, margin)
+
+  require sums.1 is some(divisor) and doubt == lognum.divided(sums.0, divisor)
+
+  claim exact.is_within_a_thousandth(doubt, terms, place, margin)
+
+  lognum.rounds_are_bit_width(terms.size)
+  prove rounds_of_pairs(terms.size) <= 20
+  both_sums_are_close(terms, place, margin, 0)
+  if doubt.steps() is some(steps) and sums.0 is some(part) and sums.1 is some(whole) {
+    // The exact part, and the doubt times the exact whole, both lie near `product`.
+    spec product = 8 * (whole + steps)
+    spec error = error_per_add * (rounds_of_pairs(terms.size) + 2)
+    spec least_whole = 8 * whole - most_error
+    both_sums_are_close(terms, place, margin, 8 * steps)
+    worth_grows(least_whole, 8 * whole - error)
+    worth_grows(product + error, product + most_error)
+    worth_grows(8 * part + error - error_per_add, product + most_error)
+    if steps == part - whole {
+      worth_grows(product - most_error, product - error)
+      worth_grows(product - most_error, product - error + error_per_add)
+      worth_grows(product - most_error, least_whole)
+      error_is_under_a_thousandth(product)
+    } else {
+      // The doubt has stopped at `smallest`, so the part may be far lower, but both are negligible.
+      add_error.is_negligible(least_whole, product + most_error)
+      worth_grows(least_whole + error_per_add, 8 * whole + most_error)
+      error_is_under_a_thousandth(8 * whole)
+    }
   }
 }
