@@ -56,6 +56,8 @@ proof fn both_sums_are_close(terms: [LogNum], place: Int, margin: Int, shift: In
   spec (start, end) = (max(place - margin, 0), min(place + margin + 1, terms.size))
   spec (before, within, after) = (terms[..start], terms[start..end], terms[end..])
   lognum.rounds_are_bit_width(terms.size)
+
+  // No stretch takes more rounds than the whole list would.
   rounds_grow(before.size, terms.size)
   rounds_grow(within.size, terms.size)
   rounds_grow(after.size, terms.size)
@@ -67,7 +69,6 @@ proof fn both_sums_are_close(terms: [LogNum], place: Int, margin: Int, shift: In
   adding_wide(part, wide_paired_sum(within), 0, shift - error)
   adding_wide(part, wide_paired_sum(within), 0, shift + error)
   outside_is_both_sides(terms, place, margin, shift)
-  prove total(terms, shift) == total(before, shift) + total(within, shift) + total(after, shift)
 }
 
 proof fn outside_is_both_sides(terms: [LogNum], place: Int, margin: Int, shift: Int) {
@@ -129,7 +130,6 @@ pub proof fn quotient_is_within_a_thousandth(
   claim exact.is_within_a_thousandth(doubt, terms, place, margin)
 
   lognum.rounds_are_bit_width(terms.size)
-  prove rounds_of_pairs(terms.size) <= 20
   both_sums_are_close(terms, place, margin, 0)
   if doubt.steps() is some(steps) and sums.0 is some(part) and sums.1 is some(whole) {
     // The exact part, and the doubt times the exact whole, both lie near `product`.
