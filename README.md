@@ -31,6 +31,7 @@ A `LogNum` is zero, or lies between 7.06e-9865 (`smallest`) and 1.42e9864 (`larg
 | `least_trusted`, with the same arguments | The least of those likelihoods that's sure to be within that error, or none | |
 | `likeliest_way`, with those and an `ending` | Where the likeliest way to that ending begins, what it skips and its likelihood, or none | 0 |
 | `shares`, with those and an `ending` | Each place's share of that ending's likelihood, from ways that skip it and from ways that begin there | 2, plus 10^-9 of the whole, for each symbol up to and including the ending |
+| `doubt(likelihoods, place, margin)` | One minus the share of the total that's within the margin of the place, or none | 2 × `sum_error_steps(size)` + 1.875 |
 | `from_f64`, `from_ln`, `from_log2` | The nearest number, or either neighbor if it's all but a tie | 0.50001 |
 | `to_f64`, `ln`, `log2`, `log10` | A float. `to_f64` gives none if an F64 can't hold it | The float's own rounding |
 | `from_steps`, `steps`, `from_bits`, `bits` | The exact logarithm, or the stored bits | 0 |
@@ -79,6 +80,27 @@ fn main() {
 - **`shares` fails with `:untrusted`** if the ending is possible, but `slide`'s answer for it is below `least_trusted`, or there's no limit. That's the whole track's limit, so to leave out later symbols, pass `track[..ending + 1]`.
 - Both take odds and chances of zero. An ending outside the track panics.
 
+## How much doubt a place leaves
+A place can look weak when nearly all the rest belongs to its neighbors. `doubt` takes a list of likelihoods, such as `slide` gives, a place in it, counted from 0, and a *margin*. It gives one minus the share of the list's total that lies within the margin of that place.
+
+```stet
+import me/lognum
+
+fn main() {
+  likelihoods = [0.0625, 0.125, 0.5, 0.25, 0.0625].map(chance => lognum.from_f64(chance))
+  for margin in 0..=2 {
+    if lognum.doubt(likelihoods, 2, margin) is some(doubt) {
+      Console.print("{doubt}")  // 5.0000e-1, 1.2500e-1 and 0
+    }
+  }
+}
+```
+
+- The margin reaches both ways, includes both of its ends, and stops at the ends of the list. A margin of 0 is the place alone.
+- **A doubt is never over one, and for up to a million likelihoods it's within 0.001 of the truth.** Its stated error is then under 27 steps, or 0.03% of the doubt, so a tiny doubt is as precise as a large one. One that's below the range stops at `smallest`, and a doubt is zero just when every likelihood outside the margin is.
+- Likelihoods may be odds, and their total may be beyond the range. They're taken as given, so any error from `slide` comes on top, and those below `least_trusted` can make a tiny doubt far too large.
+- It gives none if every likelihood is zero. A place outside the list, or a negative margin, panics.
+
 ## The demo
 It makes up a master chronology of 5,000 years and 20 timbers of 1,000 rings. It slides each timber along the master, sums over every way that rings could be missing, and ranks the years for its last ring. Timbers are dated on all cores. demo/growth.stet has the model, and `--help` lists the options.
 
@@ -104,6 +126,14 @@ The runners-up are nearby years, because a ring that's missing just under the ba
       missing 4241 (48%), after ring 843
       also possible: 3505 (15%), 3509 (13%), 3562 (29%), 3564 (21%), 3625 (11%), 3626 (19%), 4242 (23%)
 
+`--margin N` adds the doubt of each timber's first date, which is the chance that it's out by more than N years. It works with `--explain` too. Here the date at 68.50% is over 99% sure to within two years.
+
+    $ tmp/timber --samples 3 --margin 2 | sed -n 3,6p
+    timber  missing  true year  likelihood    doubt  first          second         third
+         1        4       4398  1.7538e-1128  1e-6   4398 (98.70%)  4399 (1.29%)   4400 (1e-4)
+         2        5       3753  2.8480e-1127  0.14%  3753 (68.50%)  3754 (26.32%)  3755 (5.05%)
+         3        4       3499  1.3597e-1115  1e-6   3499 (98.84%)  3500 (1.15%)   3501 (1e-4)
+
 ## Speed
 These are from a shared 4-core x86-64 server with AVX-512, where times vary by about a fifth.
 
@@ -112,6 +142,7 @@ These are from a shared 4-core x86-64 server with AVX-512, where times vary by a
 | Dating 400 timbers against 8,000 years (`--years 8000 --samples 400`) | 0.3 s and 2.2 MB, or 1.1 s on one core |
 | The same without AVX-512 | 0.4 s |
 | `likeliest_way` and then `shares`, for 1,000 items that end on the 300,000th symbol | 1 s and 2 s, in 18 MB. `shares` takes 3.3 s without AVX-512 |
+| `doubt`, among a million likelihoods | 11 ms |
 | A product and then a sum, each waiting for the last | 5 ns, or 1.5 ns if the terms are over 2^18 apart |
 | A product along slices | 0.2 ns, against 1 ns in a loop of `mul` |
 | A sum along slices | 0.5 to 0.7 ns, against 2 ns in a loop of `add` |
@@ -128,6 +159,7 @@ To time your own machine:
     stet build bench/slide.stet -o tmp/slide && tmp/slide
     stet build bench/trust.stet -o tmp/trust && tmp/trust
     stet build bench/explain.stet -o tmp/explain && tmp/explain
+    stet build bench/doubt.stet -o tmp/doubt && tmp/doubt
 
 ## What's proved
 For all inputs, by the claims on each function and the laws in proved.stet. "Exact" means the integer arithmetic in exact.stet, which never rounds, and whose doubling is proved to be 2 to twelve digits. It starts from the stored numbers, so it leaves out the error of converting them.
@@ -154,6 +186,11 @@ For all inputs, by the claims on each function and the laws in proved.stet. "Exa
 - `shares` fails as impossible just when the exact likelihood is zero. Otherwise it fails as untrusted just when `slide`'s answer is below `least_trusted`, or there's no limit.
 - Nothing in either overflows or reads out of bounds.
 
+**Doubt**
+- `doubt` gives none just when every likelihood is zero. A doubt is at most one, and is zero just when the exact doubt is.
+- It's within its stated error of the exact doubt, for a list of any size. If it gives `smallest`, the exact doubt may be any amount lower.
+- For up to a million likelihoods, it's within 0.001 of the exact doubt, wherever in the range they lie.
+
 **Converting**
 - `from_f64` refuses just NaN, negative numbers and infinity, and `from_log2` and `from_ln` refuse just NaN and plus infinity, each with the right reason. Only 0, or a logarithm of minus infinity, becomes zero.
 - `from_log2` and `from_ln` are within 0.50001 of a step in range, and stop at the nearer end beyond it.
@@ -170,11 +207,11 @@ The proofs of `add`'s error and of the table for floats each rest on a constant 
 - `from_f64` on subnormals, and on the 1 float in 300 that's too near a tie for the table. Those go through std's `log2`.
 - The values that `to_f64`, `ln`, `log2` and `log10` give, when `to_f64` gives none, and printing.
 - That a larger term never makes `add` give less.
-- How the times of `slide` and `least_trusted` grow, which bench/slide.stet and bench/trust.stet check. bench/explain.stet checks the times of `likeliest_way` and `shares`, and their memory was measured by hand.
-- That the shares of the demo's timbers are within 0.002, which is tested against F64 logarithms, and what `--explain` lists.
+- How the times of `slide` and `least_trusted` grow, which bench/slide.stet and bench/trust.stet check. bench/explain.stet checks the times of `likeliest_way` and `shares`, and their memory was measured by hand. bench/doubt.stet checks the time of `doubt`.
+- That the shares of the demo's timbers are within 0.002, which is tested against F64 logarithms, what `--explain` lists, and the column that `--margin` adds.
 - That the vector instructions which a build chooses give these bits. test/full_size.sh runs them with and without AVX-512.
 - The demo's model of growth, that its chances keep `least_trusted` under `rank`'s limit, and what it prints. Its likelihoods are compared with a list of every pattern of missing rings for short samples, and with F64 logarithms for a thousand rings. Its output, and which problem it reports, are compared on one core and on four.
 
 Tests also compare the arithmetic with floats, and with the plain versions in plain.tests, which pin the bits of `add`'s table.
 
-That slices have matching sizes is checked at run time, as is that `slide` and the calls that take its arguments have a pattern and a chance for each symbol and item, and that an ending is in the track. A mismatch panics.
+That slices have matching sizes is checked at run time, as is that `slide` and the calls that take its arguments have a pattern and a chance for each symbol and item, that an ending is in the track, and that a doubt's place is in its list and its margin isn't negative. A mismatch panics.
