@@ -98,7 +98,7 @@ fn main() {
 
 - The margin reaches both ways, includes both of its ends, and stops at the ends of the list. A margin of 0 is the place alone.
 - **A doubt is never over one, and for up to a million likelihoods it's within 0.001 of the truth.** Its stated error is then under 27 steps, or 0.03% of the doubt, so a tiny doubt is as precise as a large one. One that's below the range stops at `smallest`, and a doubt is zero just when every likelihood outside the margin is.
-- Likelihoods may be odds, and their total may be beyond the range. They're taken as given, so any error from `slide` comes on top, and those below `least_trusted` can make a tiny doubt far too large.
+- Likelihoods may be odds, and their total may be beyond the range. They're taken as given, so any error from `slide` comes on top. Those below `least_trusted` can make a tiny doubt far too large. **If the likeliest is below that limit too, or there's no limit, a doubt can be wholly wrong either way.**
 - It gives none if every likelihood is zero. A place outside the list, or a negative margin, panics.
 
 ## The demo
@@ -162,29 +162,32 @@ To time your own machine:
     stet build bench/doubt.stet -o tmp/doubt && tmp/doubt
 
 ## What's proved
-For all inputs, by the claims on each function and the laws in proved.stet. "Exact" means the integer arithmetic in exact.stet, which never rounds, and whose doubling is proved to be 2 to twelve digits. It starts from the stored numbers, so it leaves out the error of converting them.
+These hold for all inputs, by the claims on each function and the laws in proved.stet. "Exact" means worked out with no rounding, as in exact.stet, where 65,536 steps make a factor of 2 to twelve digits. A "stated error" is the one in the table of calls above.
+
+- **Each error is for one call, on the stored numbers that it's given.** Any error from converting them, or from an earlier call, comes on top. So a doubt is proved for the list as given, and not for the true likelihoods behind `slide`'s answers.
+- **The stated errors of `slide` and `shares` grow along the track,** so far along it they promise little. They reach a factor of 2 at about 105,000 symbols for `slide`, and 33,000 for `shares`.
 
 **Single numbers and slices**
 - `mul`, `div` and `product` are exact in range, and stop at the nearer end beyond it. A product is zero only if a factor is, and `div` fails only for a divisor of zero.
 - Adding zero changes nothing, and multiplying by zero gives zero.
 - `add` is within 0.625 of a step of the exact sum, and `sum` is within `sum_error_steps` of it for any number of terms. If either gives `largest`, the exact sum may be any amount higher.
 - `add` gives at least its larger term and at most double that, in either order. `sum` gives at least each term, and is zero just when they all are. So neither wraps.
-- `mul_each`, `add_each` and `add_scaled` give the same bits as single numbers do. So does `sum`, adding in rounds of pairs.
+- `mul_each`, `add_each` and `add_scaled` give the same bits as single numbers do. `sum` gives the same bits as adding in rounds of pairs, which may differ from a running total.
 - Numbers compare as their logarithms do, and come back unchanged from their bits, which are the logarithm in two's complement.
 
 **Sliding**
-- Both ways of running `slide` give the same bits as the forward algorithm on one number at a time (matching.stet), even where it saturates. Nothing in them overflows or reads out of bounds.
-- The exact likelihood counts every way of skipping, and each way once. An answer is zero just when that is.
+- `slide` gives the same bits as multiplying and adding one number at a time (matching.stet), even where it saturates. Nothing in it overflows or reads out of bounds.
+- The exact likelihood counts every way of skipping, and each way once. An answer is zero just when the exact likelihood is.
 - If `least_trusted` gives a limit, an answer at or above it is within the stated error of the exact likelihood, and no answer is too small by more than that error.
-- The limit is 2^40 × `smallest` if each match and skip `add` up to at least three steps under one.
-- If s is at most 0.9 and G^n is at most 2^32000, there's a limit of at most 2^40 × G^n × `smallest`, however long the track is.
+- The limit is 2^40 × `smallest` if each symbol's chances of a match and of a skip add up to at most 0.9999.
+- If s is at most 0.9 and G^n is at most 2^32000, there's a limit of at most 2^40 × G^n × `smallest`, however long the track is. "The numbers", above, says what s, G and n are.
 
 **Where the skips lie**
 - `likeliest_way` gives a way just when one is possible. It's a possible way to that ending, with its skips in order, and its likelihood is its exact product, or the nearer end of the range.
 - No other way has a greater exact product, and none that ties matches any item later.
-- Every share is within its stated error of the exact share, and is at most one. It's zero just when the exact share is.
+- Every share is within its stated error of the exact share, and is at most one. It's zero just when the exact share is. That error includes 10^-9 for each symbol, so a tiny share isn't proved to be as precise as a large one.
 - `shares` fails as impossible just when the exact likelihood is zero. Otherwise it fails as untrusted just when `slide`'s answer is below `least_trusted`, or there's no limit.
-- Nothing in either overflows or reads out of bounds.
+- Nothing in either call overflows or reads out of bounds.
 
 **Doubt**
 - `doubt` gives none just when every likelihood is zero. A doubt is at most one, and is zero just when the exact doubt is.
@@ -194,14 +197,16 @@ For all inputs, by the claims on each function and the laws in proved.stet. "Exa
 **Converting**
 - `from_f64` refuses just NaN, negative numbers and infinity, and `from_log2` and `from_ln` refuse just NaN and plus infinity, each with the right reason. Only 0, or a logarithm of minus infinity, becomes zero.
 - `from_log2` and `from_ln` are within 0.50001 of a step in range, and stop at the nearer end beyond it.
-- Where `from_f64` uses its table, it gives the nearest number. Which floats those are, and the answer for the rest, are only tested.
+- `from_f64` gives the nearest number for each float that it converts by its table. That the table serves nearly every float, and the answer for the rest, are only tested.
 - `to_f64` never turns a positive number into 0, a subnormal or infinity.
 
 **The demo**
 - Its likelihoods are `slide`'s, for the model's stored chances.
-- `rank` gives the likeliest years in order, with the earlier first in a tie. It gives as many as were asked for, if that many are at least 2^128 × `smallest`, and none below that. Each has its own likelihood and its share of the `sum` over all years. No share is over 1.
+- Its `rank` gives the likeliest years in order, with the earlier first in a tie. It leaves out any year whose likelihood is below 2^128 × `smallest`, and gives as many of the rest as were asked for.
+- Each ranked year has its own likelihood. Its probability is that divided by the `sum` over all years, and is never over one.
+- Passing the likelihoods to `rank`, and the first date to `doubt`, `likeliest_way` and `shares`, is only tested.
 
-The proofs of `add`'s error and of the table for floats each rest on a constant that the compiler works out, by trying every gap or every tie. The code that tries them is proved.
+The tables behind `add` and `from_f64` are proved by having the compiler try every gap between two terms, and every point where a float's rounding changes. The code that tries them is proved too.
 
 ## What's only tested
 - `from_f64` on subnormals, and on the 1 float in 300 that's too near a tie for the table. Those go through std's `log2`.
