@@ -76,6 +76,27 @@ test "odds have shares on a long track, and one below the range isn't zero" {
   expect zero < found.skips[1] < power(-30_000)
 }
 
+// bench/explain.stet has this, and the next, on longer tracks.
+test "shares are refused where a skip's chance of one has lost too many small terms" {
+  set_time_limit(120s)
+  expect shares(zeros(100_000), zeros(2), [[power(-20)]], [one], 99_999) fails :untrusted
+  found = shares(zeros(10_000), zeros(2), [[power(-20)]], [one], 9999)
+  expect_near([found.skips[5000]], [0.5])
+}
+
+test "so are a long repetitive pattern's, which still has its likelihood and its likeliest way" {
+  set_time_limit(120s)
+  (matched, skipped) = ([List.filled(1, from_f64(0.99))], [from_f64(0.001)])
+  (track, pattern) = (zeros(10_030), zeros(10_000))
+  expect shares(track, pattern, matched, skipped, 10_029) fails :untrusted
+  expect slide(track, pattern, matched, skipped)[10_029].ln().is_near(4.93e-40.ln(), 0.001)
+  expect likeliest_way(track, pattern, matched, skipped, 10_029) is some(way)
+    and way.skips.is_empty()
+
+  found = shares(zeros(1005), zeros(1000), matched, skipped, 1004)
+  expect_near([found.beginnings[5]], [0.368])
+}
+
 // bench/explain.stet has this on a track of 300,000.
 test "a symbol that matches badly is probably skipped" {
   set_time_limit(120s)

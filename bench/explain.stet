@@ -19,6 +19,14 @@ fn main() {
   random_symbols("chances of zero", 300_000, 1000, mismatch: lognum.zero)
   random_symbols("a short pattern", 3_000_000, 2, mismatch: power(-3))
   random_symbols("a pattern nearly as long as its track", 300_000, 299_900, mismatch: power(-3))
+  repeats(1_000_000, 2, power(-20), lognum.one, log10_likelihood: -6.738)
+  repeats(
+    100_200,
+    100_000,
+    lognum.from_f64(0.99),
+    lognum.from_f64(0.001),
+    log10_likelihood: -393.103,
+  )
 }
 
 fn one_odd_symbol() {
@@ -59,6 +67,24 @@ fn random_symbols(name: Str, track_size: Size, pattern_size: Size, mismatch: Log
   (way, shares) = ask_both(name, input)
   if way.beginning != beginning { panic("the likeliest way is wrong") }
   if not lognum.sum(shares.beginnings).ln().is_near(0.0, 0.01) { panic("the shares are wrong") }
+}
+
+// With one kind of symbol, `slide` loses so much that the shares have to be refused.
+fn repeats(
+  track_size: Size,
+  pattern_size: Size,
+  chance: LogNum,
+  skip: LogNum,
+  log10_likelihood: F64,
+) {
+  (track, pattern) = (List.filled(track_size, u8(0)), List.filled(pattern_size, u8(0)))
+  ending = track_size - 1
+  likelihood = lognum.slide(track, pattern, [[chance]], [skip])[ending]
+  if not likelihood.log10().is_near(log10_likelihood, 0.002) { panic("the likelihood has changed") }
+  way = lognum.likeliest_way(track, pattern, [[chance]], [skip], ending) else panic("there's a way")
+  if not way.skips.is_empty() { panic("the likeliest way is wrong") }
+  _ = lognum.shares(track, pattern, [[chance]], [skip], ending) catch :untrusted { return }
+  panic("shares that can't be right were given")
 }
 
 fn ask_both(name: Str, input: Input) -> (Way, Shares) {
