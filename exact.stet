@@ -157,6 +157,11 @@ pub spec fn is_share(share: LogNum, matching: Matching, ending: Int, mark: Mark)
       <= billion * portion(matching, ending, mark, error) + allowance
 }
 
+// Whether the terms' exact sum is within this many thousandths of one.
+pub spec fn is_near_one(terms: [LogNum], thousandths: Int) -> Bool {
+  1000 * (total(terms, 0) - worth(0)).abs() <= thousandths * worth(0)
+}
+
 // The exact sum of the terms that are more than `margin` from `place`, shifted by `eighths`.
 pub spec fn outside(terms: [LogNum], place: Int, margin: Int, eighths: Int) -> Int {
   decreases terms.size

@@ -290,6 +290,19 @@ pub fn every_share_is_within_its_error(
   found
 }
 
+// Every way begins somewhere. The stated error alone would allow any total on a long track.
+pub fn shares_of_beginnings_add_up_to_one(
+  track: [u8],
+  pattern: [u8],
+  matched: [List<LogNum>],
+  skipped: [LogNum],
+  ending: Int,
+) -> Shares {
+  claim if succeeds { exact.is_near_one(result.beginnings, thousandths: 11) }
+
+  lognum.shares(track, pattern, matched, skipped, ending)
+}
+
 // Returns `slide`'s answer for the ending, the limit, and any reason that there are no shares.
 pub fn shares_are_refused_just_where_sliding_is_untrusted(
   track: [u8],
