@@ -42,6 +42,7 @@ A `LogNum` is zero, or lies between 7.06e-9865 (`smallest`) and 1.42e9864 (`larg
   - If s is at most 0.9 and G^n is at most 2^32000, there's always a limit, and it's at most 2^40 × G^n × `smallest`. With odds of 3.6 and skips at 0.01, it's under 1e-9846 for 10 items, and there's one for up to 17,000 items.
   - The limit may still be none if s is over 0.9, or G^n is over 2^32000. It takes every item to match at M, so one huge chance can do that to a long pattern even where all the answers are right.
 - **On a long track, `slide`'s stated error is wide.** It's 3.4% at the 5,000th symbol, and a factor of 740 at the millionth. The demo's skips are rare, and its errors measure about 0.05%. But where a skip's chance is near one, `slide` keeps a running total that loses small terms, and `least_trusted` doesn't warn of that. With a chance of one, an answer can be 4% too small after 100,000 symbols, and five times too small after a million.
+- **A long pattern on a repetitive track can make `slide` far too small, even where skips are rare.** With 100,000 items on 100,200 of one symbol, a match at 0.99 and a skip at 0.001, it's 35% low. That's within the stated error, and `least_trusted` doesn't warn of it either.
 - **Add many terms with `sum`.** A running total gains error with each `add`, and ignores any term under about 1/190,000 of itself.
 - **Use the slice calls for independent numbers.** `mul` and `add` are tuned for chains, where each result waits for the last. Your own loop of them isn't vectorized, and slows down further if zeros, or terms over 2^18 apart, come at random.
 
@@ -78,6 +79,7 @@ fn main() {
 - **One way is only a guess, so look at the shares too.** No share is over one, and a share is zero just when no possible way has that skip or that beginning.
 - **A share's stated error grows with the ending.** It's 11% of the share at the 5,000th symbol, and no use on a very long track. Real errors are far smaller: on 400 of the demo's timbers, no share was off by 0.0002. Where every chance is the same, roundings add up, and 1,000 items can put a share 0.4% out. A skip's chance near one loses small terms, as it does in `slide`.
 - **`shares` fails with `:untrusted`** if the ending is possible, but `slide`'s answer for it is below `least_trusted`, or there's no limit. That's the whole track's limit, so to leave out later symbols, pass `track[..ending + 1]`.
+- **It also fails with `:untrusted` if the shares of beginnings would add up to less than 0.99 or more than 1.01,** as they can where `slide` is far too small. Within 0.001 of either figure, it may go either way. Shares are never rescaled, and passing this test doesn't narrow a share's stated error.
 - Both take odds and chances of zero. An ending outside the track panics.
 
 ## How much doubt a place leaves
@@ -186,7 +188,8 @@ These hold for all inputs, by the claims on each function and the laws in proved
 - `likeliest_way` gives a way just when one is possible. It's a possible way to that ending, with its skips in order, and its likelihood is its exact product, or the nearer end of the range.
 - No other way has a greater exact product, and none that ties matches any item later.
 - Every share is within its stated error of the exact share, and is at most one. It's zero just when the exact share is. That error includes 10^-9 for each symbol, so a tiny share isn't proved to be as precise as a large one.
-- `shares` fails as impossible just when the exact likelihood is zero. Otherwise it fails as untrusted just when `slide`'s answer is below `least_trusted`, or there's no limit.
+- `shares` fails as impossible just when the exact likelihood is zero. Otherwise it fails as untrusted when `slide`'s answer is below `least_trusted`, or there's no limit. Its only other refusal, also as untrusted, is of shares whose beginnings would add up to more than 0.009 from one.
+- Whenever shares are given, the exact sum of the beginnings is within 0.011 of one.
 - Nothing in either call overflows or reads out of bounds.
 
 **Doubt**

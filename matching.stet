@@ -145,6 +145,12 @@ pub spec fn Matching.beginning_share(self, ending: Int, at: Int, total: Int) -> 
   min(divided(times(@ahead(ending, at + 1, 1), @match_chance(at, 0)), total), one)
 }
 
+// The shares of beginnings as they're worked out, whether or not they're then refused.
+pub spec fn Matching.beginning_shares(self, ending: Int) -> [LogNum] {
+  total = @total(ending) else return []
+  range_list(0, ending + 1).map(at => @beginning_share(ending, at, total))
+}
+
 pub spec fn Matching.has_shares(self, ending: Int, found: Shares) -> Bool {
   @total(ending) is some(total)
     and found.skips.size == ending + 1

@@ -6,6 +6,7 @@ import ./proofs/best_way
 import ./proofs/ceiling
 import ./proofs/doubt_error
 import ./proofs/float_error
+import ./proofs/near_one
 import ./proofs/share_error
 import ./proofs/slide_error
 import ./proofs/sum_error
@@ -300,11 +301,13 @@ pub fn shares_of_beginnings_add_up_to_one(
 ) -> Shares {
   claim if succeeds { exact.is_near_one(result.beginnings, thousandths: 11) }
 
-  lognum.shares(track, pattern, matched, skipped, ending)
+  found = lognum.shares(track, pattern, matched, skipped, ending)
+  proof near_one.the_sum_decides_rightly(found.beginnings)
+  found
 }
 
 // Returns `slide`'s answer for the ending, the limit, and any reason that there are no shares.
-pub fn shares_are_refused_just_where_sliding_is_untrusted(
+pub fn shares_are_refused_just_where_they_are_untrusted(
   track: [u8],
   pattern: [u8],
   matched: [List<LogNum>],
@@ -316,6 +319,8 @@ pub fn shares_are_refused_just_where_sliding_is_untrusted(
     result.2 == :impossible
   } else if result.1 is some(least) and result.0 >= least {
     result.2 is none
+      or (result.2 == :untrusted
+        and not exact.is_near_one(matching.beginning_shares(ending), thousandths: 9))
   } else {
     result.2 == :untrusted
   }
@@ -323,6 +328,7 @@ pub fn shares_are_refused_just_where_sliding_is_untrusted(
   answer = lognum.slide(track, pattern, matched, skipped)[ending]
   limit = lognum.least_trusted(track, pattern, matched, skipped)
   proof ways.endings_agree_on_zero(matching, ending)
+  proof near_one.the_sum_decides_rightly(matching.beginning_shares(ending))
   _ = lognum.shares(track, pattern, matched, skipped, ending) catch reason {
     return (answer, limit, reason)
   }

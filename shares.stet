@@ -23,7 +23,8 @@ NoShares is Shown {
 // ending.
 //
 // A possible ending is `untrusted` if `slide`'s answer for it is below `least_trusted`, or if
-// there's no such limit.
+// there's no such limit. So is one whose shares of beginnings would add up to less than 0.99 or
+// more than 1.01, give or take 0.001. Passing that test doesn't narrow a share's stated error.
 pub fn shares(
   track: [u8],
   pattern: [u8],
@@ -38,7 +39,8 @@ pub fn shares(
   claim if matching.ending(ending) == zero {
     fails :impossible
   } else if matching.lift() >= max_steps
-      or matching.ending(ending).log() < matching.lift() + trust_margin - max_steps {
+      or matching.ending(ending).log() < matching.lift() + trust_margin - max_steps
+      or not is_about_one(paired_sum(matching.beginning_shares(ending))) {
     fails :untrusted
   } else {
     succeeds and matching.has_shares(ending, result)
@@ -51,8 +53,16 @@ pub fn shares(
   if likelihood < least { fail :untrusted }
   trellis = trellis_to(track, pattern, matched, skipped, ending) else fail :impossible
   proof zeros_stay_zero(matching, ending, pattern.size - 1)
-  trellis.shares()
+  found = trellis.shares()
+
+  // Every way begins somewhere, so any other total shows that the sums' roundings have piled up.
+  prove found.beginnings == matching.beginning_shares(ending)
+  if not is_about_one(sum(found.beginnings)) { fail :untrusted }
+  found
 }
+
+// Whether this is from 0.99 to 1.01.
+internal fn is_about_one(total: LogNum) -> Bool { from_steps(-950) <= total <= from_steps(940) }
 
 fn Trellis.shares(self) -> Shares {
   spec matching = @matching()
