@@ -80,6 +80,14 @@ test "a margin of 0 is the date alone, and one that covers the master leaves no 
   expect doubts_with(each(5000, Int.max_value())) == ["0", "0", "0"]
 }
 
+// test/full_size.sh has more margins, and a longer master.
+test "a doubt that comes from years too faint to trust is printed as a bound" {
+  set_time_limit(120s)
+  (margin, expected) = each((100, "1e-175"), (1000, "<1e-196"))
+  printed = run_with("--years 10000 --rings 8500 --samples 1 --margin {margin}").1
+  expect printed.lines()[3].words().get(4) == expected
+}
+
 test "--margin leaves the blocks of --explain as they are" {
   options = "--years 600 --rings 300 --samples 2"
   explained = run_with("{options} --explain").1

@@ -14,6 +14,26 @@ code=0
 test "$code" = 2
 head -1 "$dir/log" | grep -F -e '--margin'
 
+# A doubt is printed as a bound just where untrusted years give over a hundredth of it.
+while read -r years rings margin doubt; do
+  timeout 60 "$dir/timber" --years "$years" --rings "$rings" --samples 1 --margin "$margin" > "$dir/dates"
+  awk 'NR == 4 { print $5 }' "$dir/dates" | grep -Fx -e "$doubt"
+done << 'END'
+10000 8500 2 1e-8
+10000 8500 20 1e-40
+10000 8500 100 1e-175
+10000 8500 200 <1e-196
+10000 8500 1000 <1e-196
+10000 8500 10000 0
+20000 8650 0 1.79%
+20000 8650 50 <1e-49
+20000 8000 2000 <1e-780
+END
+
+# So long a timber still has its shares.
+timeout 60 "$dir/timber" --years 10000 --rings 8500 --samples 1 --margin 1000 --explain > "$dir/dates"
+test "$(sed -n '/^Timber 1 grew/,$p' "$dir/dates" | cksum)" = '95700119 3182'
+
 # A likelihood that saturates is refused, and doesn't turn into a wrong date.
 code=0
 "$dir/timber" --rings 9000 --years 10000 --samples 1 2> "$dir/log" || code=$?
