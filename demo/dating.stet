@@ -7,6 +7,9 @@ import ./growth { Class }
 // `probability` is this year's share of all the years' likelihoods.
 pub data Date { last_year: Size, likelihood: LogNum, probability: LogNum }
 
+// The chance that a date is out by more than a margin, or a bound on it if that's all that's known.
+pub type Doubt = about(LogNum) | below(LogNum)
+
 // The model's chances, by climate and then by width.
 const ring_chances: List<List<LogNum>> = for_each_class(climate => {
   for_each_class(width => stored(growth.ring_chance(climate, width)))
@@ -47,6 +50,11 @@ pub fn explain(master: [Class], rings: [Class], last_year: Size) -> Explanation 
   }
 
   Explanation(way, shares)
+}
+
+// Returns the doubt of a date that `rank` gave.
+pub fn doubt_of(by_year: [LogNum], last_year: Size, margin: Int) -> Doubt {
+  :about(lognum.doubt(by_year, last_year, margin) else panic("a ranked date is possible"))
 }
 
 fn stored(chance: F64) -> LogNum {

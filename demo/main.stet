@@ -4,6 +4,7 @@ import cli
 import lognum
 import random
 import unicode
+import ./dating { Doubt }
 import ./growth
 import ./season { Timber }
 
@@ -69,12 +70,20 @@ fn row(timber: Timber) -> List<Text> {
     "{timber.dates[0].likelihood}",
   ]
 
-  if timber.doubt is some(doubt) { cells.push(describe(doubt)) }
+  if timber.doubt is some(doubt) { cells.push(describe_doubt(doubt)) }
   for date in timber.dates {
     cells.push("{date.last_year + 1} ({describe(date.probability)})")
   }
 
   cells
+}
+
+// A bound is rounded up, so that it's still a bound.
+fn describe_doubt(doubt: Doubt) -> Text {
+  match doubt {
+    :about(value) => describe(value)
+    :below(bound) => "<1e{bound.log10().ceil()}"
+  }
 }
 
 // Shows a percentage, or a power of ten for what would otherwise print as 0.00%. Zero is 0.

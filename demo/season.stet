@@ -1,9 +1,8 @@
 // Makes up a season's timbers and dates them, on all cores.
 
-import lognum { LogNum }
 import parallel
 import random
-import ./dating { Date }
+import ./dating { Date, Doubt }
 import ./explanation { Explanation }
 import ./growth { Class, Sample }
 
@@ -13,7 +12,7 @@ pub data Timber {
   missing_count: Size,
   dates: List<Date>,
   explanation: Explanation? = none,
-  doubt: LogNum? = none,
+  doubt: Doubt? = none,
 }
 
 pub type Problem = master_too_short | beyond_range
@@ -83,7 +82,7 @@ fn date(
   by_year = dating.likelihoods(master, sample.rings)
   dates = dating.rank(by_year, 3)
   doubt = if margin is some(years) and dates.first() is some(first) {
-    lognum.doubt(by_year, first.last_year, years) else panic("a ranked date is possible")
+    dating.doubt_of(by_year, first.last_year, years)
   } else {
     none
   }
