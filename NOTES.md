@@ -16,6 +16,7 @@ None.
 10. Every share that's given is within its stated error of the exact share, and zero always means impossible.
 11. A doubt is never over one, and for a list of up to a million likelihoods it's within 0.001 of the truth, even if their total is beyond the range. It's zero just when every likelihood outside the margin is, and there's none just when they're all zero.
 12. Whenever shares are given, those of the beginnings add up to within 0.011 of one.
+13. A doubt that the demo prints as a bound is truly below it, give or take `slide`'s stated error.
 
 ## Other rules that a user would notice
 - `slide` doesn't refuse untrusted answers. Callers check them by `least_trusted`.
@@ -30,5 +31,5 @@ None.
 - In the demo, a timber must lie wholly within the master, and every year for its last ring is equally likely beforehand. Dates that tie are listed earliest first.
 - The demo exits with 1 if the master is too short for a timber, or if a timber's likelihood is too near the bottom of the range to trust, which takes about 8,700 rings. It reports the problem of the earliest timber that has one.
 - With `--explain`, the demo explains each timber's first date, and has no blank line between blocks. A year is "also possible" if its share of skips is at least 10% before rounding.
-- With `--margin`, the demo's doubt counts every year of the master, even one whose likelihood is too faint to rank. Saturation may have raised those, so for a timber of several thousand rings, a doubt that's all but zero can print far too large.
+- With `--margin`, the demo's doubt counts every year of the master, even one whose likelihood is too faint to rank. It's printed as a bound just when years below `least_trusted`, which is lower than the limit for ranking, give more than a hundredth of it.
 - The demo prints the same on any number of cores.

@@ -136,6 +136,8 @@ The runners-up are nearby years, because a ring that's missing just under the ba
          2        5       3753  2.8480e-1127  0.14%  3753 (68.50%)  3754 (26.32%)  3755 (5.05%)
          3        4       3499  1.3597e-1115  1e-6   3499 (98.84%)  3500 (1.15%)   3501 (1e-4)
 
+With several thousand rings, distant years' likelihoods fall below `least_trusted`, and may be far too large. Where they give more than a hundredth of a doubt, it's printed as a bound: `<`, and then the doubt rounded up to a power of ten. So `--years 10000 --rings 8500 --samples 1 --margin 1000` prints `<1e-196`, where the truth is about 1e-1364.
+
 ## Speed
 These are from a shared 4-core x86-64 server with AVX-512, where times vary by about a fifth.
 
@@ -216,7 +218,7 @@ The tables behind `add` and `from_f64` are proved by having the compiler try eve
 - The values that `to_f64`, `ln`, `log2` and `log10` give, when `to_f64` gives none, and printing.
 - That a larger term never makes `add` give less.
 - How the times of `slide` and `least_trusted` grow, which bench/slide.stet and bench/trust.stet check. bench/explain.stet checks the times of `likeliest_way` and `shares`, and their memory was measured by hand. bench/doubt.stet checks the time of `doubt`.
-- That the shares of the demo's timbers are within 0.002, which is tested against F64 logarithms, what `--explain` lists, and the column that `--margin` adds.
+- That the shares of the demo's timbers are within 0.002, which is tested against F64 logarithms, what `--explain` lists, and the column that `--margin` adds, including when a doubt is a bound and that the truth is below it.
 - That the vector instructions which a build chooses give these bits. test/full_size.sh runs them with and without AVX-512.
 - The demo's model of growth, that its chances keep `least_trusted` under `rank`'s limit, and what it prints. Its likelihoods are compared with a list of every pattern of missing rings for short samples, and with F64 logarithms for a thousand rings. Its output, and which problem it reports, are compared on one core and on four.
 

@@ -52,17 +52,35 @@ pub fn explain(master: [Class], rings: [Class], last_year: Size) -> Explanation 
   Explanation(way, shares)
 }
 
-// Returns the doubt of a date that `rank` gave.
+// Returns the doubt of a date that `rank` gave. Saturation may have raised an untrusted likelihood
+// by any amount, so it's only a bound if those give more than a hundredth of it.
 pub fn doubt_of(by_year: [LogNum], last_year: Size, margin: Int) -> Doubt {
-  :about(lognum.doubt(by_year, last_year, margin) else panic("a ranked date is possible"))
+  doubt = lognum.doubt(by_year, last_year, margin) else panic("a ranked date is possible")
+
+  // Only a timber of thousands of rings has to pay for more sums.
+  if not by_year.any(likelihood => lognum.zero < likelihood < least_trusted) {
+    return :about(doubt)
+  }
+
+  var trusted = List<LogNum>(), untrusted = List<LogNum>()
+  for year, likelihood in by_year {
+    if (year - last_year).abs() <= margin { continue }
+    if likelihood < least_trusted { untrusted.push(likelihood) } else { trusted.push(likelihood) }
+  }
+
+  is_bound = lognum.sum(untrusted).mul(stored(99.0)) > lognum.sum(trusted)
+  if is_bound { :below(doubt) } else { :about(doubt) }
 }
 
 fn stored(chance: F64) -> LogNum {
   lognum.from_f64(chance) catch e { panic("the model gave a bad chance: {e}") }
 }
 
-// This is 2^128 times `smallest`. The model's chances never add up to one, so for any master and
-// sample it's well above `lognum.least_trusted`.
+// The model's chances never add up to one, so for any master and sample `lognum.least_trusted`
+// gives this, which is 2^40 times `smallest`.
+const least_trusted: LogNum = lognum.from_steps(40 * lognum.steps_per_doubling - lognum.max_steps)
+
+// This is 2^128 times `smallest`, and so well above `least_trusted`.
 const least_reliable: LogNum = lognum.from_steps(128 * lognum.steps_per_doubling - lognum.max_steps)
 
 // Returns up to `count` dates, likeliest first, and the earlier first if two tie. It leaves out a
