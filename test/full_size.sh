@@ -55,6 +55,9 @@ timeout 120 "$dir/explain"
 stet build bench/doubt.stet -o "$dir/doubt"
 timeout 60 "$dir/doubt"
 
+stet build bench/memory.stet -o "$dir/memory"
+timeout 120 "$dir/memory"
+
 # These checksums, and the season's dates, are from the plain version of the package.
 stet build bench/caller.stet -o "$dir/caller"
 timeout 60 "$dir/caller" > "$dir/times"
