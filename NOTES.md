@@ -24,6 +24,7 @@ None.
 - `least_trusted` gives the lower of two limits, one that grows with the track and one that grows with the pattern, so a short track can have a limit where rule 8 promises none. Its time doesn't grow with the track's size times the pattern's.
 - Every possible ending has a likeliest way, even beyond the range. Of ways that tie, it's the one whose items match latest.
 - A possible ending's shares are refused just when `slide`'s answer for it is below `least_trusted`, or there's no limit, or its shares of beginnings would add up to less than 0.99 or more than 1.01. Within 0.001 of either figure it may go either way, and shares are never rescaled. That's the limit for the whole track, so symbols after the ending can cause a refusal. An impossible ending is reported as impossible, with or without a limit.
+- The row of a symbol that isn't in the track is still checked, which takes time that grows with the pattern. A zero among its chances still puts `slide` on its slower path.
 - `doubt`'s time grows no faster than the list's size.
 - Converting refuses a negative number, NaN and infinity. A finite logarithm beyond the range saturates, and a logarithm of minus infinity is zero.
 - A number prints with five significant digits and an exponent, as in `5.0000e-1`, and zero prints as `0`.

@@ -152,9 +152,11 @@ These are from a shared 4-core x86-64 server with AVX-512, where times vary by a
 | A sum along slices | 0.5 to 0.7 ns, against 2 ns in a loop of `add` |
 | `from_f64` | Under 4 ns |
 
-`slide`'s time grows with the pattern's size times the number of places where it fits in the track, so a pattern that's nearly as long as its track is quick. It's fastest when every chance is between 2^-64 and 2^64. If one isn't, or is zero, it takes up to about three times as long, and 4 bytes for each item of the pattern and each row of `matched`. `least_trusted` takes 1 or 2 ns for each symbol of the track, and about 1 ns for each item of the pattern and each row of `matched`.
+`slide`'s time grows with the pattern's size times the number of places where it fits in the track, so a pattern that's nearly as long as its track is quick. It's fastest when every chance is between 2^-64 and 2^64. If one isn't, or is zero, it takes up to about three times as long, and 4 bytes for each item of the pattern and each kind of symbol in the track. `least_trusted` takes 1 or 2 ns for each symbol of the track, and about 1 ns for each item of the pattern and each row of `matched`.
 
-The times of `likeliest_way` and `shares` grow with the pattern's size times the number of places where it fits up to the ending. Later symbols are only read to check them and to find the limit. With t symbols up to the ending, `likeliest_way` keeps about 32 × √t bytes for each item, or for each of those places if they're fewer. `shares` keeps half that, and its answer takes 8 bytes a symbol. Both also take 4 bytes for each item and each row of `matched`.
+The times of `likeliest_way` and `shares` grow with the pattern's size times the number of places where it fits up to the ending. Later symbols are only read to check them and to find the limit. With t symbols up to the ending, `likeliest_way` keeps about 32 × √t bytes for each item, or for each of those places if they're fewer. `shares` keeps half that, and its answer takes 8 bytes a symbol. Both also take 4 bytes for each item and each kind of symbol up to the ending.
+
+In all three calls, a symbol that isn't in the track costs no memory that grows with the pattern, so a table can have a row for every byte. Each row still needs a chance for every item.
 
 To time your own machine:
 
@@ -217,7 +219,7 @@ The tables behind `add` and `from_f64` are proved by having the compiler try eve
 - `from_f64` on subnormals, and on the 1 float in 300 that's too near a tie for the table. Those go through std's `log2`.
 - The values that `to_f64`, `ln`, `log2` and `log10` give, when `to_f64` gives none, and printing.
 - That a larger term never makes `add` give less.
-- How the times of `slide` and `least_trusted` grow, which bench/slide.stet and bench/trust.stet check. bench/explain.stet checks the times of `likeliest_way` and `shares`, and their memory was measured by hand. bench/doubt.stet checks the time of `doubt`.
+- How the times of `slide` and `least_trusted` grow, which bench/slide.stet and bench/trust.stet check. bench/explain.stet checks the times of `likeliest_way` and `shares`, and their memory was measured by hand. bench/memory.stet and trellis.tests check that unused symbols cost none that grows with the pattern. bench/doubt.stet checks the time of `doubt`.
 - That the shares of the demo's timbers are within 0.002, which is tested against F64 logarithms, what `--explain` lists, and the column that `--margin` adds, including when a doubt is a bound and that the truth is below it.
 - That the vector instructions which a build chooses give these bits. test/full_size.sh runs them with and without AVX-512.
 - The demo's model of growth, that its chances keep `least_trusted` under `rank`'s limit, and what it prints. Its likelihoods are compared with a list of every pattern of missing rings for short samples, and with F64 logarithms for a thousand rings. Its output, and which problem it reports, are compared on one core and on four.

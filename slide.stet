@@ -35,6 +35,27 @@ spec fn is_covered(track: [u8], pattern: [u8], matched: [List<LogNum>], skipped:
     and matched.all(by_item => pattern.all(item => item < by_item.size))
 }
 
+// Returns each symbol's chances of a match, in the pattern's order. A row is as long as the
+// pattern, so it's left empty for a symbol that isn't in the track.
+fn in_pattern_order(track: [u8], pattern: [u8], matched: [List<LogNum>]) -> List<List<LogNum>> {
+  proved require track.all(symbol => symbol < matched.size)
+  proved require matched.all(by_item => pattern.all(item => item < by_item.size))
+  claim result.size == matched.size
+  claim every at in 0..track.size { is_in_order(result[track[at]], pattern, matched[track[at]]) }
+
+  var is_used = List.filled(matched.size, false)
+  for symbol in track { is_used[symbol] = true }
+
+  List.filled_by(matched.size, symbol => {
+    by_item = matched[symbol]
+    if is_used[symbol] { pattern.map(item => by_item[item]) } else { List<LogNum>() }
+  })
+}
+
+spec fn is_in_order(row: [LogNum], pattern: [u8], by_item: [LogNum]) -> Bool {
+  row.size == pattern.size and every i in 0..pattern.size { by_item.get(pattern[i]) == row[i] }
+}
+
 // This serves for chances that the strips can't take.
 fn slide_by_symbols(
   track: [u8],
@@ -48,7 +69,7 @@ fn slide_by_symbols(
 
   count = pattern.size
   spare = track.size - count
-  in_order = matched.map(by_item => pattern.map(item => by_item[item]))
+  in_order = in_pattern_order(track, pattern, matched)
 
   // states[i] is the likelihood that the pattern's first i items are used up so far. That's only
   // kept up where the rest of the pattern still fits, since nothing else reaches an answer.

@@ -18,9 +18,8 @@ type Trellis {
   claim is_covered(@track, @pattern, @matched, @skipped),
     @pattern.size <= @ending + 1 <= @track.size
   claim @in_order.size == @matched.size
-  claim every symbol in 0..@in_order.size {
-    @in_order[symbol].size == @pattern.size
-      and every i in 0..@pattern.size { @in_order[symbol][i] == @matched[symbol][@pattern[i]] }
+  claim every at in 0..=@ending {
+    is_in_order(@in_order[@track[at]], @pattern, @matched[@track[at]])
   }
 
 spec fn Trellis.matching(self) -> Matching {
@@ -46,7 +45,7 @@ fn trellis_to(
   }
 
   if pattern.size > ending + 1 { return none }
-  in_order = matched.map(by_item => pattern.map(item => by_item[item]))
+  in_order = in_pattern_order(track[..ending + 1], pattern, matched)
   Trellis { track, pattern, matched, skipped, ending, in_order, stride: ending.isqrt() + 1 }
 }
 
