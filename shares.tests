@@ -61,11 +61,23 @@ test "so is one with no limit, unless it's impossible" {
   expect shares([0, 0, 0], [0, 0, 1], matched, [zero], 1) fails :impossible
 }
 
-test "an ending is trusted from the limit up, and the limit is the whole track's" {
+test "an ending is trusted from the limit up, and the limit is that of the track up to there" {
   least = smallest.mul(power(40))
   expect shares([0], [0], [[least]], [half], 0).beginnings == [one]
   expect shares([0], [0], [[least.mul(from_steps(-1))]], [half], 0) fails :untrusted
-  expect shares([0, 1], [0], [[least], [two]], [half, half], 0) fails :untrusted
+  expect shares([0, 1], [0], [[least], [two]], [half, half], 0).beginnings == [one]
+  expect shares([1, 0], [0], [[least], [two]], [half, half], 1) fails :untrusted
+
+  // The ending's own symbol counts.
+  expect shares([0], [0], [[least]], [two], 0) fails :untrusted
+}
+
+test "an early ending has shares on a track that's too long to have a limit" {
+  found = shares(zeros(40_000), zeros(2), [[one]], [one], 5)
+  expect_near(found.skips, [0.0, 0.2, 0.4, 0.6, 0.8, 0.0])
+  expect_near(found.beginnings, [0.2, 0.2, 0.2, 0.2, 0.2, 0.0])
+  expect found == shares(zeros(6), zeros(2), [[one]], [one], 5)
+  expect shares(zeros(40_000), zeros(2), [[one]], [one], 39_999) fails :untrusted
 }
 
 test "odds have shares on a long track, and one below the range isn't zero" {
