@@ -6,6 +6,13 @@ part of lognum
 // What a call of `slide` is given.
 pub spec data Matching { track: [u8], pattern: [u8], matched: [List<LogNum>], skipped: [LogNum] }
 
+// The same without the symbols after `ending`.
+pub spec fn Matching.up_to(self, ending: Int) -> Matching {
+  require 0 <= ending < @track.size
+
+  Matching { ..self, track: @track[..ending + 1] }
+}
+
 // The chance that the symbol at `at` matches this item of the pattern.
 pub spec fn Matching.match_chance(self, at: Int, item: Int) -> LogNum {
   symbol = @track.get(at) else return zero

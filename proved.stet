@@ -6,6 +6,7 @@ import ./proofs/best_way
 import ./proofs/ceiling
 import ./proofs/doubt_error
 import ./proofs/float_error
+import ./proofs/later_symbols
 import ./proofs/near_one
 import ./proofs/share_error
 import ./proofs/slide_error
@@ -334,6 +335,34 @@ pub fn shares_are_refused_just_where_they_are_untrusted(
   }
 
   (answer, limit, none)
+}
+
+pub fn later_symbols_change_neither_shares_nor_refusals(
+  track: [u8],
+  pattern: [u8],
+  matched: [List<LogNum>],
+  skipped: [LogNum],
+  ending: Int,
+) -> Bool {
+  claim result
+
+  on_the_whole_track = outcome(track, pattern, matched, skipped, ending)
+  proof later_symbols.shares_are_unchanged(Matching { track, pattern, matched, skipped }, ending)
+  on_the_whole_track == outcome(track[..ending + 1], pattern, matched, skipped, ending)
+}
+
+type Outcome = given(Shares) | refused(NoShares)
+
+fn outcome(
+  track: [u8],
+  pattern: [u8],
+  matched: [List<LogNum>],
+  skipped: [LogNum],
+  ending: Int,
+) -> Outcome {
+  :given(lognum.shares(track, pattern, matched, skipped, ending) catch reason {
+    return :refused(reason)
+  })
 }
 
 // The laws about the likeliest way compare logarithms, and those about sums add worths.

@@ -156,7 +156,7 @@ fn Trellis.next_sums(self, column: Column<Wide>) -> Column<Wide> {
   Column { at: at + 1, states: next }
 }
 
-proof fn later_symbols_are_ignored(matching: Matching, size: Int, at: Int, used: Int) {
+pub proof fn later_symbols_are_ignored(matching: Matching, size: Int, at: Int, used: Int) {
   require 0 <= at <= size <= matching.track.size
   decreases at
 
