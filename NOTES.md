@@ -17,13 +17,14 @@ None.
 11. A doubt is never over one, and for a list of up to a million likelihoods it's within 0.001 of the truth, even if their total is beyond the range. It's zero just when every likelihood outside the margin is, and there's none just when they're all zero.
 12. Whenever shares are given, those of the beginnings add up to within 0.011 of one.
 13. A doubt that the demo prints as a bound is truly below it, give or take `slide`'s stated error.
+14. Symbols after an ending never change its shares, or whether they're refused. One that has no chances still panics.
 
 ## Other rules that a user would notice
 - `slide` doesn't refuse untrusted answers. Callers check them by `least_trusted`.
 - `slide` keeps its stated error, also where a skip's chance is near one. Missing rings are rare, and the same bits at today's speed matter more than a narrower error. README.md's warning and its test stay.
 - `least_trusted` gives the lower of two limits, one that grows with the track and one that grows with the pattern, so a short track can have a limit where rule 8 promises none. Its time doesn't grow with the track's size times the pattern's.
 - Every possible ending has a likeliest way, even beyond the range. Of ways that tie, it's the one whose items match latest.
-- A possible ending's shares are refused just when `slide`'s answer for it is below `least_trusted`, or there's no limit, or its shares of beginnings would add up to less than 0.99 or more than 1.01. Within 0.001 of either figure it may go either way, and shares are never rescaled. That's the limit for the whole track, so symbols after the ending can cause a refusal. An impossible ending is reported as impossible, with or without a limit.
+- A possible ending's shares are refused just when `slide`'s answer for it is below `least_trusted`, or there's no limit, or its shares of beginnings would add up to less than 0.99 or more than 1.01. Within 0.001 of either figure it may go either way, and shares are never rescaled. The limit is that of the track up to and including the ending. An impossible ending is reported as impossible, with or without a limit.
 - The row of a symbol that isn't in the track is still checked, which takes time that grows with the pattern. A zero among its chances still puts `slide` on its slower path.
 - `doubt`'s time grows no faster than the list's size.
 - Converting refuses a negative number, NaN and infinity. A finite logarithm beyond the range saturates, and a logarithm of minus infinity is zero.

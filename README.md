@@ -78,7 +78,7 @@ fn main() {
 - **The likeliest way is exact.** Ways compare by the exact products of their stored chances, even beyond the range, so every possible ending has one. Of ways that tie, it's the one whose items match latest. Its likelihood is that product, or the nearer end of the range if the whole product is beyond it.
 - **One way is only a guess, so look at the shares too.** No share is over one, and a share is zero just when no possible way has that skip or that beginning.
 - **A share's stated error grows with the ending.** It's 11% of the share at the 5,000th symbol, and no use on a very long track. Real errors are far smaller: on 400 of the demo's timbers, no share was off by 0.0002. Where every chance is the same, roundings add up, and 1,000 items can put a share 0.4% out. A skip's chance near one loses small terms, as it does in `slide`.
-- **`shares` fails with `:untrusted`** if the ending is possible, but `slide`'s answer for it is below `least_trusted`, or there's no limit. That's the whole track's limit, so to leave out later symbols, pass `track[..ending + 1]`.
+- **`shares` fails with `:untrusted`** if the ending is possible, but `slide`'s answer for it is below `least_trusted`, or there's no limit. That's the limit of the track up to and including the ending, so later symbols change neither the shares nor a refusal.
 - **It also fails with `:untrusted` if the shares of beginnings would add up to less than 0.99 or more than 1.01,** as they can where `slide` is far too small. Within 0.001 of either figure, it may go either way. Shares are never rescaled, and passing this test doesn't narrow a share's stated error.
 - Both take odds and chances of zero. An ending outside the track panics.
 
@@ -154,7 +154,7 @@ These are from a shared 4-core x86-64 server with AVX-512, where times vary by a
 
 `slide`'s time grows with the pattern's size times the number of places where it fits in the track, so a pattern that's nearly as long as its track is quick. It's fastest when every chance is between 2^-64 and 2^64. If one isn't, or is zero, it takes up to about three times as long, and 4 bytes for each item of the pattern and each kind of symbol in the track. `least_trusted` takes 1 or 2 ns for each symbol of the track, and about 1 ns for each item of the pattern and each row of `matched`.
 
-The times of `likeliest_way` and `shares` grow with the pattern's size times the number of places where it fits up to the ending. Later symbols are only read to check them and to find the limit. With t symbols up to the ending, `likeliest_way` keeps about 32 × √t bytes for each item, or for each of those places if they're fewer. `shares` keeps half that, and its answer takes 8 bytes a symbol. Both also take 4 bytes for each item and each kind of symbol up to the ending.
+The times of `likeliest_way` and `shares` grow with the pattern's size times the number of places where it fits up to the ending. Later symbols are only read to check that they have chances. With t symbols up to the ending, `likeliest_way` keeps about 32 × √t bytes for each item, or for each of those places if they're fewer. `shares` keeps half that, and its answer takes 8 bytes a symbol. Both also take 4 bytes for each item and each kind of symbol up to the ending.
 
 In all three calls, a symbol that isn't in the track costs no memory that grows with the pattern, so a table can have a row for every byte. Each row still needs a chance for every item.
 
@@ -192,8 +192,9 @@ These hold for all inputs, by the claims on each function and the laws in proved
 - `likeliest_way` gives a way just when one is possible. It's a possible way to that ending, with its skips in order, and its likelihood is its exact product, or the nearer end of the range.
 - No other way has a greater exact product, and none that ties matches any item later.
 - Every share is within its stated error of the exact share, and is at most one. It's zero just when the exact share is. That error includes 10^-9 for each symbol, so a tiny share isn't proved to be as precise as a large one.
-- `shares` fails as impossible just when the exact likelihood is zero. Otherwise it fails as untrusted when `slide`'s answer is below `least_trusted`, or there's no limit. Its only other refusal, also as untrusted, is of shares whose beginnings would add up to more than 0.009 from one.
+- `shares` fails as impossible just when the exact likelihood is zero. Otherwise it fails as untrusted when `slide`'s answer is below `least_trusted` for the track up to the ending, or there's no limit. Its only other refusal, also as untrusted, is of shares whose beginnings would add up to more than 0.009 from one.
 - Whenever shares are given, the exact sum of the beginnings is within 0.011 of one.
+- Cutting the track off after the ending changes no share and no refusal.
 - Nothing in either call overflows or reads out of bounds.
 
 **Doubt**

@@ -327,7 +327,7 @@ pub fn shares_are_refused_just_where_they_are_untrusted(
   }
 
   answer = lognum.slide(track, pattern, matched, skipped)[ending]
-  limit = lognum.least_trusted(track, pattern, matched, skipped)
+  limit = lognum.least_trusted(track[..ending + 1], pattern, matched, skipped)
   proof ways.endings_agree_on_zero(matching, ending)
   proof near_one.the_sum_decides_rightly(matching.beginning_shares(ending))
   _ = lognum.shares(track, pattern, matched, skipped, ending) catch reason {

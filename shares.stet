@@ -22,9 +22,10 @@ NoShares is Shown {
 // skip or that beginning. It's within 2 steps, plus 1e-9, for each symbol up to and including the
 // ending.
 //
-// A possible ending is `untrusted` if `slide`'s answer for it is below `least_trusted`, or if
-// there's no such limit. So is one whose shares of beginnings would add up to less than 0.99 or
-// more than 1.01, give or take 0.001. Passing that test doesn't narrow a share's stated error.
+// A possible ending is `untrusted` if `slide`'s answer for it is below `least_trusted` for the
+// track up to and including the ending, or if there's no such limit. So is one whose shares of
+// beginnings would add up to less than 0.99 or more than 1.01, give or take 0.001. Passing that
+// test doesn't narrow a share's stated error.
 pub fn shares(
   track: [u8],
   pattern: [u8],
@@ -36,20 +37,22 @@ pub fn shares(
   require track.all(symbol => symbol < skipped.size)
   require matched.all(by_item => pattern.all(item => item < by_item.size))
   spec matching = Matching { track, pattern, matched, skipped }
+  spec lift = matching.up_to(ending).lift()
   claim if matching.ending(ending) == zero {
     fails :impossible
-  } else if matching.lift() >= max_steps
-      or matching.ending(ending).log() < matching.lift() + trust_margin - max_steps
+  } else if lift >= max_steps
+      or matching.ending(ending).log() < lift + trust_margin - max_steps
       or not is_about_one(paired_sum(matching.beginning_shares(ending))) {
     fails :untrusted
   } else {
     succeeds and matching.has_shares(ending, result)
   }
 
-  likelihood = slide(track[..ending + 1], pattern, matched, skipped)[ending]
+  so_far = track[..ending + 1]
+  likelihood = slide(so_far, pattern, matched, skipped)[ending]
   proof later_symbols_are_ignored(matching, ending + 1, ending, pattern.size - 1)
   if likelihood.is_zero() { fail :impossible }
-  least = least_trusted(track, pattern, matched, skipped) else fail :untrusted
+  least = least_trusted(so_far, pattern, matched, skipped) else fail :untrusted
   if likelihood < least { fail :untrusted }
   trellis = trellis_to(track, pattern, matched, skipped, ending) else fail :impossible
   proof zeros_stay_zero(matching, ending, pattern.size - 1)

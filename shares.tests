@@ -139,8 +139,8 @@ test "shares are those of all the ways, or are rightly refused" (seed: u32, scal
   })
 
   (matched, skipped) = ([copy table[..2], copy table[2..4], copy table[4..6]], table[6..])
-  least = least_trusted(track, pattern, matched, skipped)
   for ending, likelihood in slide(track, pattern, matched, skipped) {
+    least = least_trusted(track[..ending + 1], pattern, matched, skipped)
     ways = plain.possible_ways(track, pattern, matched, skipped, ending)
     if ways.is_empty() {
       expect shares(track, pattern, matched, skipped, ending) fails :impossible
