@@ -139,6 +139,21 @@ test "a master that's too short, or a timber with no rings, is refused" {
   expect run_with("--rings 0") == (2, "")
 }
 
+// Returns what's logged for options that have to be refused.
+fn refusal_of(line: Text) -> Text {
+  env = FakeEnv { arguments: line.words().map(word => Text(word)), trusts_arguments: true }
+  with Console = FakeStdout.new(), Log = FakeLog.new(), Env = env {
+    expect main() == 2
+    Log.lines.join("\n")
+  }
+}
+
+test "a count that's out of range is refused by name, with its true range" {
+  option = each("--years", "--rings", "--samples")
+  expect refusal_of("{option} {each(-1, 0, 4_294_967_296)}")
+    == "timber: {option} must be from 1 to 4294967295 (see --help)"
+}
+
 test "a probability too small for a float is still shown" {
   expect describe(lognum.from_log2(-1.0)) == "50.00%"
   expect describe(lognum.from_log2(-5000.0)) == "1e-1505"
