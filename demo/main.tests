@@ -154,6 +154,24 @@ test "a count that's out of range is refused by name, with its true range" {
     == "timber: {option} must be from 1 to 4294967295 (see --help)"
 }
 
+fn is_accepted(option: Str, value: i128) -> Bool {
+  _ = cli.parse<Options>("timber", [option, "{value}"]) catch _ { return false }
+  true
+}
+
+test "each limit in a refusal is accepted, and the next value isn't" (near: i8, bits: u8) {
+  value = i128(near) * (i128(1) << (bits % 70))
+  for option in ["--years", "--rings", "--samples", "--seed", "--margin"] {
+    if is_accepted(option, value) { continue }
+    message = refusal_of("{option} {value}")
+    expect message.contains(option)
+    for limit in message.words().filter_map(word => word.to_int()) {
+      expect is_accepted(option, limit)
+      expect not (is_accepted(option, i128(limit) - 1) and is_accepted(option, i128(limit) + 1))
+    }
+  }
+}
+
 test "a probability too small for a float is still shown" {
   expect describe(lognum.from_log2(-1.0)) == "50.00%"
   expect describe(lognum.from_log2(-5000.0)) == "1e-1505"
