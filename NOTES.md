@@ -31,6 +31,7 @@ None.
 - A number prints with five significant digits and an exponent, as in `5.0000e-1`, and zero prints as `0`.
 - `bits` gives the logarithm in two's complement, with zero as 0x80000000. Users may save those, so they mustn't change.
 - In the demo, a timber must lie wholly within the master, and every year for its last ring is equally likely beforehand. Dates that tie are listed earliest first.
+- The demo's `--years`, `--rings` and `--samples` are from 1 to 4294967295. A refused option exits with 2, and the message names it and gives only true limits.
 - The demo exits with 1 if the master is too short for a timber, or if a timber's likelihood is too near the bottom of the range to trust, which takes about 8,700 rings. It reports the problem of the earliest timber that has one.
 - With `--explain`, the demo explains each timber's first date, and has no blank line between blocks. A year is "also possible" if its share of skips is at least 10% before rounding.
 - With `--margin`, the demo's doubt counts every year of the master, even one whose likelihood is too faint to rank. It's printed as a bound just when years below `least_trusted`, which is lower than the limit for ranking, give more than a hundredth of it.

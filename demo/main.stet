@@ -8,7 +8,8 @@ import ./dating { Doubt }
 import ./growth
 import ./season { Timber }
 
-type Count = u32 where it >= 1
+// This isn't a u32, since a refusal would then give that type's range, which starts at 0.
+type Count = Int where 1 <= it <= 4_294_967_295
 type Margin = Int where it >= 0
 
 // Dates made-up timbers by matching their tree rings against a master chronology.

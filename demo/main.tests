@@ -151,7 +151,7 @@ fn refusal_of(line: Text) -> Text {
 test "a count that's out of range is refused by name, with its true range" {
   option = each("--years", "--rings", "--samples")
   expect refusal_of("{option} {each(-1, 0, 4_294_967_296)}")
-    == "timber: {option} must be from 1 to 4294967295 (see --help)"
+    == "timber: {option} must be 1 to 4294967295 (see --help)"
 }
 
 fn is_accepted(option: Str, value: i128) -> Bool {
