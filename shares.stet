@@ -50,7 +50,7 @@ pub fn shares(
 
   so_far = track[..ending + 1]
   likelihood = slide(so_far, pattern, matched, skipped)[ending]
-  proof later_symbols_are_ignored(matching, ending + 1, ending, pattern.size - 1)
+  proof later_symbols_are_ignored(matching, ending, ending, pattern.size - 1)
   if likelihood.is_zero() { fail :impossible }
   least = least_trusted(so_far, pattern, matched, skipped) else fail :untrusted
   if likelihood < least { fail :untrusted }
@@ -159,16 +159,14 @@ fn Trellis.next_sums(self, column: Column<Wide>) -> Column<Wide> {
   Column { at: at + 1, states: next }
 }
 
-pub proof fn later_symbols_are_ignored(matching: Matching, size: Int, at: Int, used: Int) {
-  require 0 <= at <= size <= matching.track.size
+pub proof fn later_symbols_are_ignored(matching: Matching, ending: Int, at: Int, used: Int) {
+  require 0 <= at <= ending < matching.track.size
   decreases at
-
-  spec shorter = Matching { ..matching, track: matching.track[..size] }
-  claim shorter.state(at, used) == matching.state(at, used)
+  claim matching.up_to(ending).state(at, used) == matching.state(at, used)
 
   if at > 0 and used > 0 {
-    later_symbols_are_ignored(matching, size, at - 1, used - 1)
-    later_symbols_are_ignored(matching, size, at - 1, used)
+    later_symbols_are_ignored(matching, ending, at - 1, used - 1)
+    later_symbols_are_ignored(matching, ending, at - 1, used)
   }
 }
 

@@ -55,7 +55,7 @@ pub proof fn shares_are_unchanged(matching: Matching, ending: Int) {
       and shorter.beginning_share(ending, at, total) == matching.beginning_share(ending, at, total)
   }
 
-  lognum.later_symbols_are_ignored(matching, ending + 1, ending, matching.pattern.size - 1)
+  lognum.later_symbols_are_ignored(matching, ending, ending, matching.pattern.size - 1)
   behind_is_unchanged(matching, ending, ending, matching.pattern.size - 1)
   prove every at in 0..=ending {
     shorter.skip_share(ending, at, total) == matching.skip_share(ending, at, total)
