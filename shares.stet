@@ -159,7 +159,7 @@ fn Trellis.next_sums(self, column: Column<Wide>) -> Column<Wide> {
   Column { at: at + 1, states: next }
 }
 
-pub proof fn later_symbols_are_ignored(matching: Matching, ending: Int, at: Int, used: Int) {
+proof fn later_symbols_are_ignored(matching: Matching, ending: Int, at: Int, used: Int) {
   require 0 <= at <= ending < matching.track.size
   decreases at
   claim matching.up_to(ending).state(at, used) == matching.state(at, used)

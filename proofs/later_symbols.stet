@@ -35,11 +35,10 @@ proof fn place_is_unchanged(matching: Matching, ending: Int, at: Int, total: Int
   prove every used in 0..matching.pattern.size {
     shorter.skipping(ending, at, used) == matching.skipping(ending, at, used)
   } by {
+    // A skip joins the ways behind it to the ways ahead of it.
     behind_is_unchanged(matching, ending, at, used)
     ahead_is_unchanged(matching, ending, at + 1, used)
   }
-
-  prove shorter.skip_terms(ending, at, total) == matching.skip_terms(ending, at, total)
 }
 
 pub proof fn shares_are_unchanged(matching: Matching, ending: Int) {
@@ -55,7 +54,6 @@ pub proof fn shares_are_unchanged(matching: Matching, ending: Int) {
       and shorter.beginning_share(ending, at, total) == matching.beginning_share(ending, at, total)
   }
 
-  lognum.later_symbols_are_ignored(matching, ending, ending, matching.pattern.size - 1)
   behind_is_unchanged(matching, ending, ending, matching.pattern.size - 1)
   prove every at in 0..=ending {
     shorter.skip_share(ending, at, total) == matching.skip_share(ending, at, total)

@@ -28,6 +28,8 @@ pub proof fn the_sum_decides_rightly(terms: [LogNum]) {
   paired_is_close(terms, 0)
   if paired_sum(terms).steps() is some(steps) {
     spec error = error_per_add * rounds_of_pairs(terms.size)
+
+    // In each case, the total is bounded by the end of a drop, whose ratio to one is known.
     if steps < -950 {
       worth_grows(8 * steps + error, -nearest_under.eighths)
       use_drop(nearest_under, 0)
