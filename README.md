@@ -65,7 +65,7 @@ fn main() {
   shares = lognum.shares(track, pattern, matched, skipped, 4) catch reason {
     match reason {
       :impossible => Console.print("no way ends there")
-      :untrusted => Console.print("the likelihood is too near an end of the range")
+      :untrusted => Console.print("the shares can't be trusted")
     }
 
     return
@@ -212,7 +212,7 @@ These hold for all inputs, by the claims on each function and the laws in proved
 - Its likelihoods are `slide`'s, for the model's stored chances.
 - Its `rank` gives the likeliest years in order, with the earlier first in a tie. It leaves out any year whose likelihood is below 2^128 × `smallest`, and gives as many of the rest as were asked for.
 - Each ranked year has its own likelihood. Its probability is that divided by the `sum` over all years, and is never over one.
-- Passing the likelihoods to `rank`, and the first date to `doubt`, `likeliest_way` and `shares`, is only tested.
+- Passing the likelihoods to `rank`, and the first date to `doubt`, `likeliest_way` and `shares`, is only tested. So is printing a doubt as a bound.
 
 The tables behind `add` and `from_f64` are proved by having the compiler try every gap between two terms, and every point where a float's rounding changes. The code that tries them is proved too.
 
@@ -222,6 +222,7 @@ The tables behind `add` and `from_f64` are proved by having the compiler try eve
 - That a larger term never makes `add` give less.
 - How the times of `slide` and `least_trusted` grow, which bench/slide.stet and bench/trust.stet check. bench/explain.stet checks the times of `likeliest_way` and `shares`, and their memory was measured by hand. bench/memory.stet and trellis.tests check that unused symbols cost none that grows with the pattern. bench/doubt.stet checks the time of `doubt`.
 - That the shares of the demo's timbers are within 0.002, which is tested against F64 logarithms, what `--explain` lists, and the column that `--margin` adds, including when a doubt is a bound and that the truth is below it.
+- That the shares of a timber's first date aren't refused, which `--explain` relies on. On 360 timbers of 8,600 rings, the beginnings added up to within 0.0006 of one.
 - That the vector instructions which a build chooses give these bits. test/full_size.sh runs them with and without AVX-512.
 - The demo's model of growth, that its chances keep `least_trusted` under `rank`'s limit, and what it prints. Its likelihoods are compared with a list of every pattern of missing rings for short samples, and with F64 logarithms for a thousand rings. Its output, and which problem it reports, are compared on one core and on four.
 
