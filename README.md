@@ -193,7 +193,7 @@ These hold for all inputs, by the claims on each function and the laws in proved
 - No other way has a greater exact product, and none that ties matches any item later.
 - Every share is within its stated error of the exact share, and is at most one. It's zero just when the exact share is. That error includes 10^-9 for each symbol, so a tiny share isn't proved to be as precise as a large one.
 - `shares` fails as impossible just when the exact likelihood is zero. Otherwise it fails as untrusted when `slide`'s answer is below `least_trusted` for the track up to the ending, or there's no limit. Its only other refusal, also as untrusted, is of shares whose beginnings would add up to more than 0.009 from one.
-- Whenever shares are given, the exact sum of the beginnings is within 0.011 of one.
+- Whenever shares are given, the exact sum of the beginnings is within 0.011 of one. That's because it's checked on every call.
 - Cutting the track off after the ending changes no share and no refusal.
 - Nothing in either call overflows or reads out of bounds.
 
@@ -222,7 +222,7 @@ The tables behind `add` and `from_f64` are proved by having the compiler try eve
 - That a larger term never makes `add` give less.
 - How the times of `slide` and `least_trusted` grow, which bench/slide.stet and bench/trust.stet check. bench/explain.stet checks the times of `likeliest_way` and `shares`, and their memory was measured by hand. bench/memory.stet and trellis.tests check that unused symbols cost none that grows with the pattern. bench/doubt.stet checks the time of `doubt`.
 - That the shares of the demo's timbers are within 0.002, which is tested against F64 logarithms, what `--explain` lists, and the column that `--margin` adds, including when a doubt is a bound and that the truth is below it.
-- That the shares of a timber's first date aren't refused, which `--explain` relies on. On 360 timbers of 8,600 rings, the beginnings added up to within 0.0006 of one.
+- That the shares of a timber's first date aren't refused, which `--explain` relies on. On hundreds of timbers of 8,600 rings, the beginnings added up to within 0.0006 of one.
 - That the vector instructions which a build chooses give these bits. test/full_size.sh runs them with and without AVX-512.
 - The demo's model of growth, that its chances keep `least_trusted` under `rank`'s limit, and what it prints. Its likelihoods are compared with a list of every pattern of missing rings for short samples, and with F64 logarithms for a thousand rings. Its output, and which problem it reports, are compared on one core and on four.
 
