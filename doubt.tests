@@ -1,6 +1,5 @@
 import random
-import sim
-import tasks
+import ./helpers { panics }
 import ./plain
 
 fn five_likelihoods() -> List<LogNum> { [-4, -3, -1, -2, -4].map(doublings => power(doublings)) }
@@ -27,17 +26,9 @@ test "a margin stops at the ends of the list" {
 }
 
 test "a place outside the list, or a negative margin, panics" {
-  sim.allow_panics(1)
   (size, place, margin) = each((5, 5, 1), (5, -1, 1), (0, 0, 0), (5, 2, -1))
   likelihoods = each(five_likelihoods(), List.filled(5, zero))
-  has_returned = tasks.isolated(() => {
-    _ = doubt(likelihoods[..size], place, margin)
-    true
-  }) catch _ {
-    false
-  }
-
-  expect not has_returned
+  expect panics(() => { _ = doubt(likelihoods[..size], place, margin) })
 }
 
 test "likelihoods may be odds, and the place's may be zero" {

@@ -1,6 +1,5 @@
 import random
-import sim
-import tasks
+import ./helpers { Input, Mistake, input_with, panics }
 import ./plain
 
 test "the likeliest way may skip nothing, where others skip" {
@@ -76,33 +75,15 @@ test "the likeliest way is the best and latest of all the ways" (seed: u32, scal
 }
 
 test "both questions panic at an ending outside the track, or input without its chances" {
-  sim.allow_panics(1)
-  (is_way, mistake) = (each(true, false), each(0..7))
-  track: List<u8> = if mistake == 1 { [0, 0, 0, 1] } else { [0, 0, 0, 0] }
-  pattern: List<u8> = match mistake {
-    2 => []
-    3 => [1, 0]
-    else => [0]
-  }
-
-  skipped = List.filled(if mistake == 4 { 2 } else { 1 }, half)
-  ending = match mistake {
-    5 => 4
-    6 => -1
-    else => 2
-  }
-
-  has_returned = tasks.isolated(() => {
+  (is_way, mistake, ending) = (each(true, false), each(Mistake.all), each(-1, 2, 4))
+  Input { track, pattern, matched, skipped } = input_with(mistake)
+  has_panicked = panics(() => {
     if is_way {
-      _ = likeliest_way(track, pattern, [[half]], skipped, ending)
+      _ = likeliest_way(track, pattern, matched, skipped, ending)
     } else {
-      _ = shares(track, pattern, [[half]], skipped, ending) catch _ { return true }
+      _ = shares(track, pattern, matched, skipped, ending) catch _ { return }
     }
+  })
 
-    true
-  }) catch _ {
-    false
-  }
-
-  expect has_returned == (mistake == 0)
+  expect has_panicked == (mistake != :no_mistake or ending != 2)
 }

@@ -1,7 +1,6 @@
 import math
 import random
-import sim
-import tasks
+import ./helpers { panics }
 import ./plain
 
 // Returns numbers that are close enough for their sums to use the table, mixed with zeros and with
@@ -33,9 +32,8 @@ test "slices give the same bits as one number at a time" (seed: u32, count: u8, 
 }
 
 test "slices of different sizes panic, and aren't cut to fit" {
-  sim.allow_panics(1)
   (call, size) = (each(0..5), each(1, 3))
-  has_returned = tasks.isolated(() => {
+  expect panics(() => {
     var out = [one, one]
     other = List.filled(size, one)
     match call {
@@ -45,13 +43,7 @@ test "slices of different sizes panic, and aren't cut to fit" {
       3 => add_each(edit out, [one, one], other)
       else => add_scaled(edit out, other, one)
     }
-
-    true
-  }) catch _ {
-    false
-  }
-
-  expect not has_returned
+  })
 }
 
 test "a product is exact even if a part of it is out of range" {

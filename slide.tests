@@ -1,6 +1,5 @@
 import random
-import sim
-import tasks
+import ./helpers { Input, Mistake, input_with, panics }
 import ./plain
 
 // Slides a random pattern along a random track, with chances from `low` to `high` doublings, and
@@ -83,27 +82,15 @@ test "a zero chance doesn't slow down a pattern that's nearly as long as its tra
 }
 
 test "an empty pattern, or a symbol or an item that has no chance, panics" {
-  sim.allow_panics(1)
-  (is_slide, mistake) = (each(true, false), each(0..5))
-  track: List<u8> = if mistake == 1 { [0, 1] } else { [0, 0] }
-  pattern: List<u8> = match mistake {
-    2 => []
-    3 => [1, 0]
-    else => [0]
-  }
-
-  skipped = List.filled(if mistake == 4 { 2 } else { 1 }, half)
-  has_returned = tasks.isolated(() => {
+  (is_slide, mistake) = (each(true, false), each(Mistake.all))
+  Input { track, pattern, matched, skipped } = input_with(mistake)
+  has_panicked = panics(() => {
     if is_slide {
-      _ = slide(track, pattern, [[half]], skipped)
+      _ = slide(track, pattern, matched, skipped)
     } else {
-      _ = least_trusted(track, pattern, [[half]], skipped)
+      _ = least_trusted(track, pattern, matched, skipped)
     }
+  })
 
-    true
-  }) catch _ {
-    false
-  }
-
-  expect has_returned == (mistake == 0)
+  expect has_panicked == (mistake != :no_mistake)
 }
