@@ -35,6 +35,11 @@ test "multiplying by zero gives zero, and dividing by it fails" {
   if x != zero { expect zero.div(x) == zero }
 }
 
+test "a division by zero and a negative number are refused in words" {
+  expect "{DivisionByZero {}}" == "can't divide by zero"
+  expect "{InvalidNumber.negative}" == "a negative number has no logarithm"
+}
+
 // Users may have saved these, so they mustn't change.
 test "the stored bits are the logarithm in two's complement, and zero is the lowest" {
   expect one.bits() == 0 and two.bits() == 0x0001_0000 and half.bits() == 0xffff_0000

@@ -61,6 +61,11 @@ test "so is one with no limit, unless it's impossible" {
   expect shares([0, 0, 0], [0, 0, 1], matched, [zero], 1) fails :impossible
 }
 
+test "each reason for having no shares prints as a sentence" {
+  expect "{NoShares.impossible}" == "no way to this ending is possible"
+  expect "{NoShares.untrusted}" == "this ending's likelihood can't be trusted"
+}
+
 test "an ending is trusted from the limit up, and the limit is that of the track up to there" {
   least = smallest.mul(power(40))
   expect shares([0], [0], [[least]], [half], 0).beginnings == [one]
@@ -70,6 +75,24 @@ test "an ending is trusted from the limit up, and the limit is that of the track
 
   // The ending's own symbol counts.
   expect shares([0], [0], [[least]], [two], 0) fails :untrusted
+}
+
+test "both questions cross several kept columns, and ignore a huge chance after the ending" {
+  track = zeros(1) + List.filled(15, u8(1)) + [u8(2), u8(3)]
+  huge = power(30_000)
+  matched: List<List<LogNum>> = [
+    [half, zero, zero],
+    [zero, half, zero],
+    [zero, zero, half],
+    [huge, huge, huge],
+  ]
+  skipped = [power(-2), power(-2), power(-2), huge]
+  expect likeliest_way(track, [0, 1, 2], matched, skipped, 16)
+    == Way { beginning: 0, skips: List.filled_by(14, i => i + 1), likelihood: power(-31) }
+
+  found = shares(track, [0, 1, 2], matched, skipped, 16)
+  expect_near(found.skips, List.filled_by(17, at => if 1 <= at <= 15 { 0.933 } else { 0.0 }))
+  expect_near(found.beginnings, [1.0] + List.filled(16, 0.0))
 }
 
 test "an early ending has shares on a track that's too long to have a limit" {
@@ -94,6 +117,14 @@ test "shares are refused where a skip's chance of one has lost too many small te
   expect shares(zeros(100_000), zeros(2), [[power(-20)]], [one], 99_999) fails :untrusted
   found = shares(zeros(10_000), zeros(2), [[power(-20)]], [one], 9999)
   expect_near([found.skips[5000]], [0.5])
+}
+
+// The later ending's beginnings would add up to about 0.98.
+test "shares are refused where their beginnings add up to too little" {
+  set_time_limit(120s)
+  expect shares(zeros(60_000), zeros(2), [[power(-20)]], [one], 59_999) fails :untrusted
+  found = shares(zeros(60_000), zeros(2), [[power(-20)]], [one], 39_999)
+  expect_near([found.skips[20_000]], [0.5])
 }
 
 test "so are a long repetitive pattern's, which still has its likelihood and its likeliest way" {

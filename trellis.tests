@@ -1,6 +1,13 @@
 import random
 import tasks
 
+test "a pattern that's longer than its track has a limit, but no way and no shares" {
+  expect slide(zeros(2), zeros(3), [[half]], [power(-2)]) == [zero, zero]
+  expect least_trusted(zeros(2), zeros(3), [[half]], [power(-2)]) == smallest.mul(power(40))
+  expect likeliest_way(zeros(2), zeros(3), [[half]], [power(-2)], 1) is none
+  expect shares(zeros(2), zeros(3), [[half]], [power(-2)], 1) fails :impossible
+}
+
 // Each row that's put in this pattern's order takes 40 KB, so all 256 would take 10 MB.
 test "unused symbols cost no memory, and change no answer" (
   symbols: [u8; 3],
