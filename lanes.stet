@@ -6,16 +6,16 @@ inline fn mul_in_lanes(a: LogNum, b: LogNum) -> LogNum {
   claim result == a.mul(b)
 
   // Limiting one operand, and not the sum, avoids a wider type. One of these two is 0.
-  up = max(b.place, one_place) - one_place
-  down = one_place - min(b.place, one_place)
-  place = max(min(a.place, top_place - up), down + 1) + up - down
-  LogNum { place: if min(a.place, b.place) == 0 { 0 } else { place } }
+  up = max(b.rung, one_rung) - one_rung
+  down = one_rung - min(b.rung, one_rung)
+  rung = max(min(a.rung, top_rung - up), down + 1) + up - down
+  LogNum { rung: if min(a.rung, b.rung) == 0 { 0 } else { rung } }
 }
 
 inline fn add_in_lanes(a: LogNum, b: LogNum) -> LogNum {
-  high = max(a.place, b.place)
-  low = min(a.place, b.place)
+  high = max(a.rung, b.rung)
+  low = min(a.rung, b.rung)
   correction = gaussian.correction(high - low)
   rise = if low == 0 { 0 } else { correction }
-  LogNum { place: min(high, top_place - rise) + rise }
+  LogNum { rung: min(high, top_rung - rise) + rise }
 }

@@ -37,22 +37,22 @@ pub const add_error_steps = 0.625
 // The range is the same on both sides of one, so every positive value has an exact reciprocal.
 pub type Steps = Int where -max_steps <= it <= max_steps
 
-// A number is held as its place on the ladder, with zero at 0, so numbers compare as their places
-// do. Places are unsigned because a signed i32 is widened after each operation, which a chain waits
+// A number is held as its rung on the ladder, with zero at 0, so numbers compare as their rungs
+// do. Rungs are unsigned because a signed i32 is widened after each operation, which a chain waits
 // for.
-pub type LogNum { place: u32 }
+pub type LogNum { rung: u32 }
 
 LogNum is Ordered
 
-const one_place = max_steps + 1
-const top_place = one_place + max_steps
+const one_rung = max_steps + 1
+const top_rung = one_rung + max_steps
 
-pub const zero: LogNum = LogNum { place: 0 }
-pub const one: LogNum = LogNum { place: one_place }
+pub const zero: LogNum = LogNum { rung: 0 }
+pub const one: LogNum = LogNum { rung: one_rung }
 
 // The ends of the positive range, where results saturate.
-pub const smallest: LogNum = LogNum { place: 1 }
-pub const largest: LogNum = LogNum { place: top_place }
+pub const smallest: LogNum = LogNum { rung: 1 }
+pub const largest: LogNum = LogNum { rung: top_rung }
 
 pub data DivisionByZero {}
 
@@ -64,7 +64,7 @@ DivisionByZero is Shown {
 pub fn from_steps(steps: Steps) -> LogNum {
   claim result.steps() == steps
 
-  LogNum { place: u32(one_place + steps) }
+  LogNum { rung: u32(one_rung + steps) }
 }
 
 // Returns the exact logarithm, in steps, or none for zero.
@@ -75,22 +75,22 @@ pub fn LogNum.steps(self) -> Steps? {
 }
 
 // The same, but zero gives one step less than `smallest` does.
-inline fn LogNum.log(self) -> Int { Int(@place) - one_place }
+inline fn LogNum.log(self) -> Int { Int(@rung) - one_rung }
 
 // Returns the number as it's stored, for saving. Every u32 is a number, and `from_bits` reads it.
 pub fn LogNum.bits(self) -> u32 {
   claim from_bits(result) == self
   claim result == if @steps() is some(steps) { u32.wrap(steps) } else { 0x8000_0000 }
 
-  @place ^ one_place
+  @rung ^ one_rung
 }
 
-pub fn from_bits(bits: u32) -> LogNum { LogNum { place: bits ^ one_place } }
+pub fn from_bits(bits: u32) -> LogNum { LogNum { rung: bits ^ one_rung } }
 
 pub fn LogNum.is_zero(self) -> Bool {
   claim result == (self == zero)
 
-  @place == 0
+  @rung == 0
 }
 
 // Whether this is `smallest` or `largest`, as every result that left the range is. Later
@@ -98,7 +98,7 @@ pub fn LogNum.is_zero(self) -> Bool {
 pub fn LogNum.is_saturated(self) -> Bool {
   claim result == (self == smallest or self == largest)
 
-  @place == 1 or @place == top_place
+  @rung == 1 or @rung == top_rung
 }
 
 // Returns the exact product, or the nearer end of the range if it's beyond that.
@@ -110,11 +110,11 @@ pub inline fn LogNum.mul(self, other: LogNum) -> LogNum {
   }
 
   // The rare cases are behind branches, so a chain of products waits only for the addition.
-  place = Int(@place) + other.log()
+  rung = Int(@rung) + other.log()
   if @is_zero() { return self }
   if other.is_zero() { return other }
-  if 1 <= place <= top_place { return LogNum { place: u32(place) } }
-  if place < 1 { smallest } else { largest }
+  if 1 <= rung <= top_rung { return LogNum { rung: u32(rung) } }
+  if rung < 1 { smallest } else { largest }
 }
 
 // Returns the exact quotient, or the nearer end of the range if it's beyond that.
@@ -142,15 +142,15 @@ pub inline fn LogNum.add(self, other: LogNum) -> LogNum {
     result == if self == zero { other } else { self }
   }
 
-  lead = Int(@place) - other.place
+  lead = Int(@rung) - other.rung
   if lead <= -last_gap or lead >= last_gap { return max(self, other) }
 
   // Only near the ends of the range can one of two close terms be zero, or their sum saturate.
-  if other.place <= last_gap or other.place > top_place - 2 * last_gap {
+  if other.rung <= last_gap or other.rung > top_rung - 2 * last_gap {
     return add_in_lanes(self, other)
   }
 
-  LogNum { place: u32(gaussian.raised(other.place, lead)) }
+  LogNum { rung: u32(gaussian.raised(other.rung, lead)) }
 }
 
 // The logarithm that's stored for a result whose exact logarithm is `steps`.

@@ -45,10 +45,10 @@ pub simd fn product(factors: [LogNum]) -> LogNum {
 
     // A block's logarithms can't overflow an Int, which fits in a vector's lane.
     end = min(at + (1 << 16), factors.size)
-    var block_total = 0, lowest = u32(top_place)
+    var block_total = 0, lowest = u32(top_rung)
     for i in at..end {
       block_total += factors[i].log()
-      lowest = min(lowest, factors[i].place)
+      lowest = min(lowest, factors[i].rung)
     }
 
     if lowest == 0 { return zero }

@@ -97,8 +97,8 @@ inline fn narrowed(a: Wide, b: Wide, chance: LogNum, total: Wide) -> LogNum {
   steps = max(min(a + b + (chance.log() - total), max_steps), -max_steps)
 
   // This has no branches, so that `narrow_each` is vectorized.
-  place = u32(one_place + steps)
-  LogNum { place: if (min(a, b) == wide_zero) | (chance.place == 0) { 0 } else { place } }
+  rung = u32(one_rung + steps)
+  LogNum { rung: if (min(a, b) == wide_zero) | (chance.rung == 0) { 0 } else { rung } }
 }
 
 simd fn narrow_each(edit out: [LogNum], a: [Wide], b: [Wide], chance: LogNum, total: Wide) {

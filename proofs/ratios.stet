@@ -64,7 +64,7 @@ proof fn bounds_multiply(top: Int, middle: Int, bottom: Int, first: Int, second:
   prove second * (first * top) <= second * (unit * middle)
 }
 
-// The claim on a Drop, for one place.
+// The claim on a Drop, for one logarithm.
 pub proof fn use_drop(drop: Drop, at: Int) {
   require drop.eighths - horizon <= at <= horizon
   claim drop.low * worth(at) <= unit * worth(at - drop.eighths) <= drop.high * worth(at)
