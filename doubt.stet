@@ -21,7 +21,7 @@ pub fn doubt(likelihoods: [LogNum], place: Int, margin: Int) -> LogNum? {
   // Subtracting from one would lose a small doubt, so this adds up what's outside the margin.
   outside = wide_add(wide_total(likelihoods[..start]), wide_total(likelihoods[end..]))
   total = wide_add(outside, wide_total(likelihoods[start..end]))
-  if total == wide_zero { none } else { narrowed(outside, 0, one, total) }
+  if total == wide_zero { none } else { share_of(outside, total) }
 }
 
 // Adds in pairs, as `sum` does, but doesn't stop at `largest`.

@@ -9,6 +9,9 @@ part of lognum
 // are in order, or else matches the next item.
 pub data Way { beginning: Size, skips: List<Size>, likelihood: LogNum }
 
+// The logarithm of one.
+const exact_one: i128 = 0
+
 // Stands for the logarithm of zero, and is below that of any product.
 const no_way: i128 = -(1 << 100)
 
@@ -38,7 +41,7 @@ pub fn likeliest_way(
   }
 
   trellis = try trellis_to(track, pattern, matched, skipped, ending)
-  var kept: List<Column<i128>> = [Column { at: 0, states: [0] }]
+  var kept: List<Column<i128>> = [Column { at: 0, states: [exact_one] }]
   total = exact_mul(trellis.pop_best(edit kept, ending).states[0], trellis.matches(ending)[0])
   if total == no_way { return none }
 
@@ -62,7 +65,7 @@ pub fn likeliest_way(
   }
 
   skips.reverse()
-  Way { beginning: at, skips, likelihood: from_steps(Int(max(min(total, max_steps), -max_steps))) }
+  Way { beginning: at, skips, likelihood: from_steps_saturating(total) }
 }
 
 spec fn is_exact(log: Int) -> Bool { no_way <= log <= -no_way }
@@ -111,7 +114,7 @@ fn Trellis.next_best(self, column: Column<i128>) -> Column<i128> {
   (matches, skip, last) = (@matches(at), @skip(at), states.size - 1)
 
   // The first state stays at one for as long as a way can still begin.
-  var next = List.filled(@end(at + 1) - @first(at + 1), i128(0))
+  var next = List.filled(@end(at + 1) - @first(at + 1), exact_one)
   edit moved = next[@first(at) + 1 - @first(at + 1)..]
   best_each(edit moved[..last], states[..last], matches[..last], states[1..], skip)
   if moved.size > last { moved[last] = exact_mul(states[last], matches[last]) }

@@ -67,6 +67,11 @@ pub fn from_steps(steps: Steps) -> LogNum {
   LogNum { rung: u32(one_rung + steps) }
 }
 
+// The same, or the nearer end of the range if it's beyond that.
+inline fn from_steps_saturating(steps: i128) -> LogNum {
+  from_steps(Int(max(min(steps, max_steps), -max_steps)))
+}
+
 // Returns the exact logarithm, in steps, or none for zero.
 pub fn LogNum.steps(self) -> Steps? {
   claim (result is none) == (self == zero)

@@ -73,14 +73,14 @@ fn Trellis.shares(self) -> Shares {
   claim matching.has_shares(@ending, result)
 
   (count, size) = (@pattern.size, @ending + 1)
-  var kept: List<Column<Wide>> = [Column { at: 0, states: [0] }]
+  var kept: List<Column<Wide>> = [Column { at: 0, states: [wide_one] }]
   var skips = List.filled(size, zero), beginnings = List.filled(size, zero), total: Wide = 0
 
   // ahead[used] is the likelihood of going on to the ending, if that many items are used up after
   // the symbol at `at`.
   var ahead = List<Wide>.filled(count + 1, wide_zero)
   var next = copy ahead, terms = List.filled(count, zero)
-  ahead[count] = 0
+  ahead[count] = wide_one
   for at in reverse 0..size {
     invariant at == size or wide_log(total) == matching.total(@ending)
     invariant every used in 0..=min(at, count) {
@@ -102,7 +102,7 @@ fn Trellis.shares(self) -> Shares {
     prove terms[first..end] == matching.skip_terms(@ending, at, total)
     skips[at] = min(sum(terms[first..end]), one)
     if first == 0 {
-      beginnings[at] = min(narrowed(0, ahead[1], matches[0], total), one)
+      beginnings[at] = min(narrowed(wide_one, ahead[1], matches[0], total), one)
     }
 
     either_each(edit next[first..end], ahead[first + 1..end + 1], matches, ahead[first..end], skip)
@@ -152,7 +152,7 @@ fn Trellis.next_sums(self, column: Column<Wide>) -> Column<Wide> {
   (matches, skip, last) = (@matches(at), @skip(at), states.size - 1)
 
   // The first state stays at one for as long as a way can still begin.
-  var next = List<Wide>.filled(@end(at + 1) - @first(at + 1), 0)
+  var next = List<Wide>.filled(@end(at + 1) - @first(at + 1), wide_one)
   edit moved = next[@first(at) + 1 - @first(at + 1)..]
   either_each(edit moved[..last], states[..last], matches[..last], states[1..], skip)
   if moved.size > last { moved[last] = wide_mul(states[last], matches[last]) }

@@ -56,7 +56,7 @@ pub simd fn product(factors: [LogNum]) -> LogNum {
     at = end
   }
 
-  from_steps(Int(max(min(total, max_steps), -max_steps)))
+  from_steps_saturating(total)
 }
 
 // Returns the sum to within `sum_error_steps(terms.size)`, or `largest` if it's beyond the range.

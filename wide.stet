@@ -7,6 +7,7 @@
 
 part of lognum
 
+const wide_one = 0
 const wide_top = 1 << 61
 
 // This is so far below the range that no chance can lift it near.
@@ -60,6 +61,13 @@ inline fn wide_either(before: Wide, match_chance: LogNum, here: Wide, skip: LogN
 fn wide_mul(log: Wide, chance: LogNum) -> Wide { wide_either(log, chance, wide_zero, zero) }
 
 fn wide_add(a: Wide, b: Wide) -> Wide { wide_either(a, one, b, one) }
+
+// Returns part / total, or the nearer end of the range if it's beyond that.
+fn share_of(part: Wide, total: Wide) -> LogNum {
+  proved require total != wide_zero
+
+  if part == wide_zero { zero } else { from_steps_saturating(part - total) }
+}
 
 // The compiler only vectorizes this if it's written in rows.
 simd fn either_each(
