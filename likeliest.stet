@@ -41,8 +41,8 @@ pub fn likeliest_way(
   }
 
   trellis = try trellis_to(track, pattern, matched, skipped, ending)
-  var kept: List<Column<i128>> = [Column { at: 0, states: [exact_one] }]
-  total = exact_mul(trellis.pop_best(edit kept, ending).states[0], trellis.matches(ending)[0])
+  var kept = first_kept<i128>()
+  total = exact_mul(trellis.pop_column(edit kept, ending).states[0], trellis.matches(ending)[0])
   if total == no_way { return none }
 
   var at: Size = ending, used: Size = pattern.size - 1, skips = List<Size>()
@@ -51,12 +51,12 @@ pub fn likeliest_way(
     invariant at <= ending, used <= at, at - used + skips.size == ending + 1 - pattern.size
     invariant used < pattern.size,
       are_stacked(kept, at),
-      every column in kept { trellis.has_best(column) }
+      every column in kept { trellis.has_column(column) }
     invariant matching.best_skips(ending, pattern.size - 1)
       == matching.best_skips(at, used) + skips.reversed()
 
     at -= 1
-    (states, i) = (trellis.pop_best(edit kept, at).states, used - 1 - trellis.first(at))
+    (states, i) = (trellis.pop_column(edit kept, at).states, used - 1 - trellis.first(at))
     moved = exact_mul(states[i], trellis.matches(at)[i])
     stayed = if used > at { no_way } else { exact_mul(states[i + 1], trellis.skip(at)) }
 
@@ -68,57 +68,29 @@ pub fn likeliest_way(
   Way { beginning: at, skips, likelihood: from_steps_saturating(total) }
 }
 
-spec fn is_exact(log: Int) -> Bool { no_way <= log <= -no_way }
+i128 is State {
+  fn start() -> i128 { exact_one }
 
-spec fn Trellis.has_best(self, column: Column<i128>) -> Bool {
-  column.at <= @ending
-    and column.states.size == @end(column.at) - @first(column.at)
-    and every i in 0..column.states.size {
-      column.states[i] == (@matching().best(column.at, @first(column.at) + i) else no_way)
-    }
+  fn after_match(self, chance: LogNum) -> i128 { exact_mul(self, chance) }
+
+  fn join_each(edit out: [i128], before: [i128], matches: [LogNum], here: [i128], skip: LogNum) {
+    best_each(edit out, before, matches, here, skip)
+  }
+
+  spec fn has_headroom(self) -> Bool { is_exact(self) }
+
+  spec fn is_right(self, matching: Matching, at: Int, used: Int) -> Bool {
+    self == (matching.best(at, used) else no_way)
+  }
 }
+
+spec fn is_exact(log: Int) -> Bool { no_way <= log <= -no_way }
 
 inline fn exact_mul(log: i128, chance: LogNum) -> i128 {
   proved require is_exact(log)
   claim never panics
 
   if log == no_way or chance.is_zero() { no_way } else { log + chance.log() }
-}
-
-// Returns the column at `goal`, from the last one that was kept. Goals have to count down by one.
-fn Trellis.pop_best(self, edit kept: List<Column<i128>>, goal: Size) -> Column<i128> {
-  proved require goal <= @ending,
-    are_stacked(kept, goal + 1),
-    every column in kept { @has_best(column) }
-  claim terminates
-  claim result.at == goal, @has_best(result)
-  claim are_stacked(kept, goal), every column in kept { @has_best(column) }
-
-  var column = kept.pop() else panic("the first column is kept until it's the goal")
-  while column.at < goal {
-    decreases goal - column.at
-
-    next = @next_best(column)
-    if @is_kept(column.at, goal) { kept.push(column) }
-    column = next
-  }
-
-  column
-}
-
-fn Trellis.next_best(self, column: Column<i128>) -> Column<i128> {
-  proved require column.at < @ending, @has_best(column)
-  claim result.at == column.at + 1, @has_best(result)
-
-  (at, states) = (column.at, column.states[..])
-  (matches, skip, last) = (@matches(at), @skip(at), states.size - 1)
-
-  // The first state stays at one for as long as a way can still begin.
-  var next = List.filled(@end(at + 1) - @first(at + 1), exact_one)
-  edit moved = next[@first(at) + 1 - @first(at + 1)..]
-  best_each(edit moved[..last], states[..last], matches[..last], states[1..], skip)
-  if moved.size > last { moved[last] = exact_mul(states[last], matches[last]) }
-  Column { at: at + 1, states: next }
 }
 
 fn best_each(edit out: [i128], before: [i128], matches: [LogNum], here: [i128], skip: LogNum) {

@@ -73,7 +73,7 @@ fn Trellis.shares(self) -> Shares {
   claim matching.has_shares(@ending, result)
 
   (count, size) = (@pattern.size, @ending + 1)
-  var kept: List<Column<Wide>> = [Column { at: 0, states: [wide_one] }]
+  var kept = first_kept<Wide>()
   var skips = List.filled(size, zero), beginnings = List.filled(size, zero), total: Wide = 0
 
   // ahead[used] is the likelihood of going on to the ending, if that many items are used up after
@@ -93,7 +93,7 @@ fn Trellis.shares(self) -> Shares {
         and beginnings[i] == matching.beginning_share(@ending, i, total)
     }
 
-    states = @pop_sums(edit kept, at).states
+    states = @pop_column(edit kept, at).states
     (first, end, matches, skip) = (@first(at), @end(at), @matches(at), @skip(at))
     if at == @ending { total = wide_mul(states[0], matches[0]) }
 
@@ -115,48 +115,20 @@ fn Trellis.shares(self) -> Shares {
   Shares { skips, beginnings }
 }
 
-spec fn Trellis.has_sums(self, column: Column<Wide>) -> Bool {
-  column.at <= @ending
-    and column.states.size == @end(column.at) - @first(column.at)
-    and every i in 0..column.states.size {
-      wide_log(column.states[i]) == @matching().behind(column.at, @first(column.at) + i)
-    }
-}
+Wide is State {
+  fn start() -> Wide { wide_one }
 
-// Returns the column at `goal`, from the last one that was kept. Goals have to count down by one.
-fn Trellis.pop_sums(self, edit kept: List<Column<Wide>>, goal: Size) -> Column<Wide> {
-  proved require goal <= @ending,
-    are_stacked(kept, goal + 1),
-    every column in kept { @has_sums(column) }
-  claim terminates
-  claim result.at == goal, @has_sums(result)
-  claim are_stacked(kept, goal), every column in kept { @has_sums(column) }
+  fn after_match(self, chance: LogNum) -> Wide { wide_mul(self, chance) }
 
-  var column = kept.pop() else panic("the first column is kept until it's the goal")
-  while column.at < goal {
-    decreases goal - column.at
-
-    next = @next_sums(column)
-    if @is_kept(column.at, goal) { kept.push(column) }
-    column = next
+  fn join_each(edit out: [Wide], before: [Wide], matches: [LogNum], here: [Wide], skip: LogNum) {
+    either_each(edit out, before, matches, here, skip)
   }
 
-  column
-}
+  spec fn has_headroom(self) -> Bool { true }
 
-fn Trellis.next_sums(self, column: Column<Wide>) -> Column<Wide> {
-  proved require column.at < @ending, @has_sums(column)
-  claim result.at == column.at + 1, @has_sums(result)
-
-  (at, states) = (column.at, column.states[..])
-  (matches, skip, last) = (@matches(at), @skip(at), states.size - 1)
-
-  // The first state stays at one for as long as a way can still begin.
-  var next = List<Wide>.filled(@end(at + 1) - @first(at + 1), wide_one)
-  edit moved = next[@first(at) + 1 - @first(at + 1)..]
-  either_each(edit moved[..last], states[..last], matches[..last], states[1..], skip)
-  if moved.size > last { moved[last] = wide_mul(states[last], matches[last]) }
-  Column { at: at + 1, states: next }
+  spec fn is_right(self, matching: Matching, at: Int, used: Int) -> Bool {
+    wide_log(self) == matching.behind(at, used)
+  }
 }
 
 proof fn later_symbols_are_ignored(matching: Matching, ending: Int, at: Int, used: Int) {
