@@ -72,47 +72,95 @@ fn Trellis.shares(self) -> Shares {
   proved require matching.total(@ending) is not none
   claim matching.has_shares(@ending, result)
 
-  (count, size) = (@pattern.size, @ending + 1)
+  // The last column gives the ending's likelihood, and is put back for the walk to begin with.
   var kept = first_kept<Wide>()
-  var skips = List.filled(size, zero), beginnings = List.filled(size, zero), total: Wide = 0
+  last = @pop_column(edit kept, @ending)
+  total = wide_mul(last.states[0], @matches(@ending)[0])
+  kept.push(last)
 
-  // ahead[used] is the likelihood of going on to the ending, if that many items are used up after
-  // the symbol at `at`.
-  var ahead = List<Wide>.filled(count + 1, wide_zero)
-  var next = copy ahead, terms = List.filled(count, zero)
-  ahead[count] = wide_one
+  size = @ending + 1
+  var skips = List.filled(size, zero), beginnings = List.filled(size, zero)
+  var ahead = Ahead(@pattern.size), terms = List.filled(@pattern.size, zero)
   for at in reverse 0..size {
-    invariant at == size or wide_log(total) == matching.total(@ending)
-    invariant every used in 0..=min(at, count) {
-      wide_log(ahead[used]) == matching.ahead(@ending, at, used)
-    }
-
-    invariant every used in 0..at + count - size { next[used] == wide_zero }
+    invariant @has_ahead(ahead, at)
     invariant every i in at..size {
       skips[i] == matching.skip_share(@ending, i, total)
         and beginnings[i] == matching.beginning_share(@ending, i, total)
     }
 
-    states = @pop_column(edit kept, at).states
-    (first, end, matches, skip) = (@first(at), @end(at), @matches(at), @skip(at))
-    if at == @ending { total = wide_mul(states[0], matches[0]) }
-
-    // Rounding can take a share a little over one.
-    narrow_each(edit terms[first..end], states, ahead[first..end], skip, total)
-    prove terms[first..end] == matching.skip_terms(@ending, at, total)
-    skips[at] = min(sum(terms[first..end]), one)
-    if first == 0 {
-      beginnings[at] = min(narrowed(wide_one, ahead[1], matches[0], total), one)
-    }
-
-    either_each(edit next[first..end], ahead[first + 1..end + 1], matches, ahead[first..end], skip)
-    swap(edit ahead, edit next)
-
-    // Nothing is skipped before the first match, or after the last.
-    (ahead[0], ahead[count]) = (wide_zero, wide_zero)
+    behind = @pop_column(edit kept, at)
+    skips[at] = @skip_share(behind, ahead, total, edit terms)
+    beginnings[at] = @beginning_share(at, ahead, total)
+    @step_back(edit ahead, at)
   }
 
   Shares { skips, beginnings }
+}
+
+// Adds up the ways that skip a column's symbol, in `terms`, which is only for scratch.
+inline fn Trellis.skip_share(
+  self,
+  behind: Column<Wide>,
+  ahead: Ahead,
+  total: Wide,
+  edit terms: [LogNum],
+) -> LogNum {
+  require behind.at <= @ending
+  proved require @has_column(behind), @has_ahead(ahead, behind.at + 1)
+  claim result == @matching().skip_share(@ending, behind.at, total)
+
+  (first, end, skip) = (@first(behind.at), @end(behind.at), @skip(behind.at))
+  narrow_each(edit terms[first..end], behind.states, ahead.states[first..end], skip, total)
+  prove terms[first..end] == @matching().skip_terms(@ending, behind.at, total)
+
+  // Rounding can take a share a little over one.
+  min(sum(terms[first..end]), one)
+}
+
+inline fn Trellis.beginning_share(self, at: Size, ahead: Ahead, total: Wide) -> LogNum {
+  proved require at <= @ending, @has_ahead(ahead, at + 1)
+  claim result == @matching().beginning_share(@ending, at, total)
+
+  if @first(at) > 0 { return zero }
+  min(narrowed(wide_one, ahead.states[1], @matches(at)[0], total), one)
+}
+
+// states[used] is the likelihood of going on from one place to the ending, if that many items are
+// used up before it. `spare` is where the next ones are worked out.
+type Ahead { states: List<Wide>, spare: List<Wide> }
+
+// Starts just past the ending, where every item has to be used up.
+fn Ahead.new(item_count: Size) -> Ahead {
+  spare = List<Wide>.filled(item_count + 1, wide_zero)
+  var states = copy spare
+  states[item_count] = wide_one
+  Ahead { states, spare }
+}
+
+// Takes `ahead` from after the symbol at `at` to before it.
+inline fn Trellis.step_back(self, edit ahead: Ahead, at: Size) {
+  proved require at <= @ending, @has_ahead(ahead, at + 1)
+  claim @has_ahead(ahead, at)
+
+  (first, end, after) = (@first(at), @end(at), ahead.states[..])
+  edit before = ahead.spare[first..end]
+  either_each(edit before, after[first + 1..end + 1], @matches(at), after[first..end], @skip(at))
+  swap(edit ahead.states, edit ahead.spare)
+
+  // Nothing is skipped before the first match, or after the last.
+  (ahead.states[0], ahead.states[@pattern.size]) = (wide_zero, wide_zero)
+}
+
+// A step leaves out the states that can't reach the ending, so those have to be zero in `spare`.
+spec fn Trellis.has_ahead(self, ahead: Ahead, at: Int) -> Bool {
+  spec count = @pattern.size
+  ahead.states.size == count + 1
+    and ahead.spare.size == count + 1
+    and at <= @ending + 1
+    and (every used in 0..at + count - @ending - 1 { ahead.spare[used] == wide_zero })
+    and every used in 0..=min(at, count) {
+      wide_log(ahead.states[used]) == @matching().ahead(@ending, at, used)
+    }
 }
 
 Wide is State {
