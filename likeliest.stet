@@ -28,9 +28,7 @@ pub fn likeliest_way(
   skipped: [LogNum],
   ending: Int,
 ) -> Way? {
-  require pattern.size >= 1, matched.size == skipped.size, 0 <= ending < track.size
-  require track.all(symbol => symbol < skipped.size)
-  require matched.all(by_item => pattern.all(item => item < by_item.size))
+  require can_slide(track, pattern, matched, skipped), 0 <= ending < track.size
   spec matching = Matching { track, pattern, matched, skipped }
   claim (result is none) == (matching.best_ending(ending) is none)
   claim if result is some(way) and matching.best_ending(ending) is some(log) {

@@ -33,9 +33,7 @@ pub fn shares(
   skipped: [LogNum],
   ending: Int,
 ) -> Shares fails NoShares {
-  require pattern.size >= 1, matched.size == skipped.size, 0 <= ending < track.size
-  require track.all(symbol => symbol < skipped.size)
-  require matched.all(by_item => pattern.all(item => item < by_item.size))
+  require can_slide(track, pattern, matched, skipped), 0 <= ending < track.size
   spec matching = Matching { track, pattern, matched, skipped }
   spec lift = matching.up_to(ending).lift()
   claim if matching.ending(ending) == zero {

@@ -7,6 +7,9 @@ part of lognum
 // chance `matched[symbol][item]`, or is skipped, with the chance `skipped[symbol]`. Every way of
 // skipping is summed over, by two products and a sum for each symbol and item.
 //
+// It panics if the pattern is empty, if `matched` and `skipped` differ in size or leave out one of
+// the track's symbols, or if any row of `matched` leaves out one of the pattern's items.
+//
 // An answer that went through a saturated value needn't be saturated itself. `least_trusted` says
 // which answers are within the stated error. That error is 0.625 of a step for each symbol so far,
 // and real errors grow with the track too if a skip's chance is near one.
@@ -16,9 +19,7 @@ pub fn slide(
   matched: [List<LogNum>],
   skipped: [LogNum],
 ) -> List<LogNum> {
-  require pattern.size >= 1, matched.size == skipped.size
-  require track.all(symbol => symbol < skipped.size)
-  require matched.all(by_item => pattern.all(item => item < by_item.size))
+  require can_slide(track, pattern, matched, skipped)
   spec matching = Matching { track, pattern, matched, skipped }
   claim matching.is_answer(result)
 
@@ -26,6 +27,21 @@ pub fn slide(
   slide_in_strips(track, pattern, matched, skipped) else {
     slide_by_symbols(track, pattern, matched, skipped)
   }
+}
+
+// What every call that takes the arguments of a `slide` requires of them.
+inline fn can_slide(
+  track: [u8],
+  pattern: [u8],
+  matched: [List<LogNum>],
+  skipped: [LogNum],
+) -> Bool {
+  claim result == is_covered(track, pattern, matched, skipped)
+
+  pattern.size >= 1
+    and matched.size == skipped.size
+    and track.all(symbol => symbol < skipped.size)
+    and matched.all(by_item => pattern.all(item => item < by_item.size))
 }
 
 spec fn is_covered(track: [u8], pattern: [u8], matched: [List<LogNum>], skipped: [LogNum]) -> Bool {

@@ -31,9 +31,7 @@ pub fn least_trusted(
   matched: [List<LogNum>],
   skipped: [LogNum],
 ) -> LogNum? {
-  require pattern.size >= 1, matched.size == skipped.size
-  require track.all(symbol => symbol < skipped.size)
-  require matched.all(by_item => pattern.all(item => item < by_item.size))
+  require can_slide(track, pattern, matched, skipped)
   spec matching = Matching { track, pattern, matched, skipped }
   claim (result is none) == (matching.lift() >= max_steps)
   claim if result is some(least) {
