@@ -38,7 +38,9 @@ pub fn likeliest_way(
       and way.beginning == ending + 1 - pattern.size - way.skips.size
   }
 
-  trellis = try trellis_to(track, pattern, matched, skipped, ending)
+  if pattern.size > ending + 1 { return none }
+  trellis = Trellis(track[..ending + 1], pattern, matched, skipped)
+  proof best_is_unchanged(matching, ending, ending, pattern.size - 1)
   var kept = first_kept<i128>()
   total = exact_mul(trellis.pop_column(edit kept, ending).states[0], trellis.matches(ending)[0])
   if total == no_way { return none }
@@ -54,6 +56,8 @@ pub fn likeliest_way(
       == matching.best_skips(at, used) + skips.reversed()
 
     at -= 1
+    proof best_is_unchanged(matching, ending, at, used - 1)
+    proof best_is_unchanged(matching, ending, at, used)
     (states, i) = (trellis.pop_column(edit kept, at).states, used - 1 - trellis.first(at))
     moved = exact_mul(states[i], trellis.matches(at)[i])
     stayed = if used > at { no_way } else { exact_mul(states[i + 1], trellis.skip(at)) }

@@ -25,6 +25,7 @@ part strips
 part trellis
 part trust
 part wide
+part proofs/later_symbols
 part proofs/pairs
 part proofs/strips
 

@@ -6,7 +6,6 @@ import ./proofs/best_way
 import ./proofs/ceiling
 import ./proofs/doubt_error
 import ./proofs/float_error
-import ./proofs/later_symbols
 import ./proofs/near_one
 import ./proofs/share_error
 import ./proofs/slide_error
@@ -347,7 +346,7 @@ pub fn later_symbols_change_neither_shares_nor_refusals(
   claim result
 
   on_the_whole_track = outcome(track, pattern, matched, skipped, ending)
-  proof later_symbols.shares_are_unchanged(Matching { track, pattern, matched, skipped }, ending)
+  proof lognum.shares_are_unchanged(Matching { track, pattern, matched, skipped }, ending)
   on_the_whole_track == outcome(track[..ending + 1], pattern, matched, skipped, ending)
 }
 

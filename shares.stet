@@ -46,24 +46,31 @@ pub fn shares(
     succeeds and matching.has_shares(ending, result)
   }
 
+  // Symbols after the ending make no difference, so nothing below is given them.
   so_far = track[..ending + 1]
-  likelihood = slide(so_far, pattern, matched, skipped)[ending]
-  proof later_symbols_are_ignored(matching, ending, ending, pattern.size - 1)
-  if likelihood.is_zero() { fail :impossible }
-  least = least_trusted(so_far, pattern, matched, skipped) else fail :untrusted
-  if likelihood < least { fail :untrusted }
-  trellis = trellis_to(track, pattern, matched, skipped, ending) else fail :impossible
-  proof zeros_stay_zero(matching, ending, pattern.size - 1)
-  found = trellis.shares()
+  proof shares_are_unchanged(matching, ending)
 
-  // Every way begins somewhere, so any other total shows that the sums' roundings have piled up.
-  prove found.beginnings == matching.beginning_shares(ending)
-  if not is_about_one(sum(found.beginnings)) { fail :untrusted }
-  found
+  likelihood = slide(so_far, pattern, matched, skipped)[ending]
+  if likelihood.is_zero() { fail :impossible }
+  proof zeros_stay_zero(matching, ending, pattern.size - 1)
+
+  if least_trusted(so_far, pattern, matched, skipped) is some(least) and likelihood >= least {
+    found = Trellis(so_far, pattern, matched, skipped).shares()
+    prove found.beginnings == matching.beginning_shares(ending)
+    if is_about_one(sum(found.beginnings)) { return found }
+  }
+
+  fail :untrusted
 }
 
-// Whether this is from 0.99 to 1.01.
-internal fn is_about_one(total: LogNum) -> Bool { from_steps(-950) <= total <= from_steps(940) }
+// How many whole steps 0.99 is under one, and 1.01 is over it.
+internal const most_steps_under_one = 950
+internal const most_steps_over_one = 940
+
+// Every way begins somewhere, so any other total of beginnings shows that roundings have piled up.
+internal fn is_about_one(total: LogNum) -> Bool {
+  from_steps(-most_steps_under_one) <= total <= from_steps(most_steps_over_one)
+}
 
 fn Trellis.shares(self) -> Shares {
   spec matching = @matching()
@@ -174,17 +181,6 @@ Wide is State {
 
   spec fn is_right(self, matching: Matching, at: Int, used: Int) -> Bool {
     wide_log(self) == matching.behind(at, used)
-  }
-}
-
-proof fn later_symbols_are_ignored(matching: Matching, ending: Int, at: Int, used: Int) {
-  require 0 <= at <= ending < matching.track.size
-  decreases at
-  claim matching.up_to(ending).state(at, used) == matching.state(at, used)
-
-  if at > 0 and used > 0 {
-    later_symbols_are_ignored(matching, ending, at - 1, used - 1)
-    later_symbols_are_ignored(matching, ending, at - 1, used)
   }
 }
 

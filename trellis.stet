@@ -6,6 +6,7 @@
 
 part of lognum
 
+// The track stops at the ending.
 type Trellis {
   track: [u8],
   pattern: [u8],
@@ -16,7 +17,8 @@ type Trellis {
   stride: Int where it >= 1,
 }
   claim is_covered(@track, @pattern, @matched, @skipped),
-    @pattern.size <= @ending + 1 <= @track.size
+    @pattern.size <= @track.size,
+    @track.size == @ending + 1
   claim @in_order.size == @matched.size
   claim every at in 0..=@ending {
     is_in_order(@in_order[@track[at]], @pattern, @matched[@track[at]])
@@ -50,23 +52,13 @@ trait State: Plain {
 // The states before the symbol at `at`. There's one for each item that the symbol can match.
 type Column<S: State> { at: Size, states: List<S> }
 
-// Returns none if the pattern doesn't fit before the ending.
-fn trellis_to(
-  track: [u8],
-  pattern: [u8],
-  matched: [List<LogNum>],
-  skipped: [LogNum],
-  ending: Size,
-) -> Trellis? {
-  proved require is_covered(track, pattern, matched, skipped), ending < track.size
-  claim (result is none) == (pattern.size > ending + 1)
-  claim if result is some(trellis) {
-    trellis.ending == ending
-      and identical(trellis.matching(), Matching { track, pattern, matched, skipped })
-  }
+fn Trellis.new(track: [u8], pattern: [u8], matched: [List<LogNum>], skipped: [LogNum]) -> Trellis {
+  require 1 <= pattern.size <= track.size
+  proved require is_covered(track, pattern, matched, skipped)
+  claim result.ending == track.size - 1
+  claim identical(result.matching(), Matching { track, pattern, matched, skipped })
 
-  if pattern.size > ending + 1 { return none }
-  in_order = in_pattern_order(track[..ending + 1], pattern, matched)
+  (ending, in_order) = (track.size - 1, in_pattern_order(track, pattern, matched))
   Trellis { track, pattern, matched, skipped, ending, in_order, stride: ending.isqrt() + 1 }
 }
 

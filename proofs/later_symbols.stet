@@ -1,6 +1,17 @@
-// Cutting a track off after an ending changes none of the sums behind that ending's shares.
+// Cutting a track off after an ending changes none of the states that lead to that ending.
 
-import ../lognum { Matching }
+part of lognum
+
+proof fn best_is_unchanged(matching: Matching, ending: Int, at: Int, used: Int) {
+  require 0 <= at <= ending < matching.track.size
+  decreases at
+  claim matching.up_to(ending).best(at, used) == matching.best(at, used)
+
+  if at > 0 and used > 0 {
+    best_is_unchanged(matching, ending, at - 1, used - 1)
+    best_is_unchanged(matching, ending, at - 1, used)
+  }
+}
 
 proof fn behind_is_unchanged(matching: Matching, ending: Int, at: Int, used: Int) {
   require 0 <= at <= ending < matching.track.size
@@ -41,7 +52,7 @@ proof fn place_is_unchanged(matching: Matching, ending: Int, at: Int, total: Int
   }
 }
 
-pub proof fn shares_are_unchanged(matching: Matching, ending: Int) {
+internal proof fn shares_are_unchanged(matching: Matching, ending: Int) {
   require 0 <= ending < matching.track.size
 
   spec shorter = matching.up_to(ending)

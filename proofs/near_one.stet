@@ -1,7 +1,9 @@
 // What testing a `sum` against 0.99 and 1.01 says about the exact total.
 
 import ../exact { error_per_add, is_near_one }
-import ../lognum { LogNum, is_about_one, paired_sum, rounds_of_pairs }
+import ../lognum {
+  LogNum, is_about_one, most_steps_over_one, most_steps_under_one, paired_sum, rounds_of_pairs,
+}
 import ./ratios { Drop, use_drop, worth_grows }
 import ./sum_error { paired_is_close }
 import ./weights { longest }
@@ -9,12 +11,11 @@ import ./weights { longest }
 // The longest list takes 56 rounds of pairs.
 const most_error = 56 * error_per_add
 
-// The sums that pass are from 950 steps under one to 940 over it. These are how far from one the
-// exact total can be if its sum passes, and how near if it doesn't.
-const farthest_under: Drop = Drop(8 * 950 + most_error)
-const farthest_over: Drop = Drop(8 * 940 + most_error)
-const nearest_under: Drop = Drop(8 * 951 - most_error)
-const nearest_over: Drop = Drop(8 * 941 - most_error)
+// How far from one the exact total can be if its sum passes, and how near if it doesn't.
+const farthest_under: Drop = Drop(8 * most_steps_under_one + most_error)
+const farthest_over: Drop = Drop(8 * most_steps_over_one + most_error)
+const nearest_under: Drop = Drop(8 * (most_steps_under_one + 1) - most_error)
+const nearest_over: Drop = Drop(8 * (most_steps_over_one + 1) - most_error)
 
 pub proof fn the_sum_decides_rightly(terms: [LogNum]) {
   require terms.size <= longest
@@ -30,10 +31,10 @@ pub proof fn the_sum_decides_rightly(terms: [LogNum]) {
     spec error = error_per_add * rounds_of_pairs(terms.size)
 
     // In each case, the total is bounded by the end of a drop, whose ratio to one is known.
-    if steps < -950 {
+    if steps < -most_steps_under_one {
       worth_grows(8 * steps + error, -nearest_under.eighths)
       use_drop(nearest_under, 0)
-    } else if steps > 940 {
+    } else if steps > most_steps_over_one {
       worth_grows(nearest_over.eighths, 8 * steps - error)
       use_drop(nearest_over, nearest_over.eighths)
     } else {
