@@ -6,7 +6,7 @@ import random
 import unicode
 import ./dating { Doubt }
 import ./growth
-import ./season { Timber }
+import ./season { Plan, Timber }
 
 // This isn't a u32, since a refusal would then give that type's range, which starts at 0.
 type Count = Int where 1 <= it <= 4_294_967_295
@@ -28,9 +28,14 @@ fn main() -> u8 {
   options = cli.read<Options>("timber") catch e { return cli.report(e) }
   var rng = random.new(options.seed)
   master = growth.make_master(edit rng, options.years)
-  timbers = season.date_timbers(
-    rng, master, options.rings, options.samples, options.explain, options.margin,
-  ) catch problem {
+  plan = Plan {
+    ring_count: options.rings,
+    timber_count: options.samples,
+    explains: options.explain,
+    margin: options.margin,
+  }
+
+  timbers = season.date_timbers(rng, master, plan) catch problem {
     match problem {
       :master_too_short => Log.line(
         "a tree didn't make {options.rings} rings in {options.years} years, so raise --years"

@@ -6,6 +6,14 @@ import ./dating { Date, Doubt }
 import ./explanation { Explanation }
 import ./growth { Class, Sample }
 
+// What to grow, and what to find out about each timber's first date.
+pub data Plan {
+  ring_count: Size where it >= 1,
+  timber_count: Size,
+  explains: Bool = false,  // whether to say where its missing rings lie
+  margin: Int? = none,     // the margin for its doubt, if it's to have one
+}
+
 pub data Timber {
   number: Size,
   last_year: Size,
@@ -28,24 +36,15 @@ type Season {
 // More than there are cores, so that none has to wait for a sample.
 const most_at_once = 64
 
-// Returns the timbers in order, each with one to three dates. If `explains` is set, each one's
-// first date is explained, and if there's a `margin`, that date gets a doubt. It fails with the
-// problem of the earliest timber that has one.
-pub fn date_timbers(
-  take rng: random.Rng,
-  master: [Class],
-  ring_count: Size,
-  timber_count: Size,
-  explains: Bool = false,
-  margin: Int? = none,
-) -> List<Timber> fails Problem {
-  require ring_count >= 1
-
+// Returns the timbers in order, each with one to three dates. It fails with the problem of the
+// earliest timber that has one.
+pub fn date_timbers(take rng: random.Rng, master: [Class], plan: Plan) -> List<Timber>
+    fails Problem {
   var season = parallel.work_through(
     Season { rng },
     at_once: most_at_once,
-    next: (edit season) => season.grow(master, ring_count, timber_count),
-    run: (take job) => date(job.0, job.1, master, explains, margin),
+    next: (edit season) => season.grow(master, plan),
+    run: (take job) => date(job.0, job.1, master, plan),
     finish: (edit season, take timber) => season.add(timber),
   )
 
@@ -54,16 +53,9 @@ pub fn date_timbers(
   season.timbers
 }
 
-fn Season.grow(
-  edit self,
-  master: [Class],
-  ring_count: Size,
-  timber_count: Size,
-) -> (Size, Sample)? {
-  require ring_count >= 1
-
-  if @started >= timber_count or @problem is not none { return none }
-  sample = growth.make_sample(edit @rng, master, ring_count) catch _ {
+fn Season.grow(edit self, master: [Class], plan: Plan) -> (Size, Sample)? {
+  if @started >= plan.timber_count or @problem is not none { return none }
+  sample = growth.make_sample(edit @rng, master, plan.ring_count) catch _ {
     @problem = :master_too_short
     return none
   }
@@ -72,35 +64,15 @@ fn Season.grow(
   (@started, sample)
 }
 
-fn date(
-  number: Size,
-  sample: Sample,
-  master: [Class],
-  explains: Bool = false,
-  margin: Int? = none,
-) -> Timber {
-  by_year = dating.likelihoods(master, sample.rings)
-  dates = dating.rank(by_year, 3)
-  doubt = if margin is some(years) and dates.first() is some(first) {
-    dating.doubt_of(by_year, first.last_year, years)
-  } else {
-    none
-  }
+fn date(number: Size, sample: Sample, master: [Class], plan: Plan) -> Timber {
+  Sample { rings, last_year, missing_count } = sample
+  by_year = dating.likelihoods(master, rings)
+  var timber = Timber { number, last_year, missing_count, dates: dating.rank(by_year, 3) }
 
-  explanation = if explains and dates.first() is some(first) {
-    dating.explain(master, sample.rings, first.last_year)
-  } else {
-    none
-  }
-
-  Timber {
-    number,
-    last_year: sample.last_year,
-    missing_count: sample.missing_count,
-    dates,
-    explanation,
-    doubt,
-  }
+  first = timber.dates.first()?.last_year else return timber
+  if plan.margin is some(margin) { timber.doubt = dating.doubt_of(by_year, first, margin) }
+  if plan.explains { timber.explanation = dating.explain(master, rings, first) }
+  timber
 }
 
 // No tree is grown after one that's too short, so a problem that's found here came before that one.
