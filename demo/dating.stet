@@ -18,6 +18,20 @@ const ring_chances: List<List<LogNum>> = for_each_class(climate => {
 const missing_chances: List<LogNum> =
   for_each_class(climate => stored(growth.missing_chance(climate)))
 
+// Below this, saturation may have raised a likelihood by any amount. The model's chances never add
+// up to one, so for any master and sample `lognum.least_trusted` gives this, 2^40 times `smallest`.
+const least_trusted: LogNum = lognum.from_steps(40 * lognum.steps_per_doubling - lognum.max_steps)
+
+// A year is only offered as a date from here up. It's 2^128 times `smallest`, and so well above
+// `least_trusted`.
+const ranking_floor: LogNum = lognum.from_steps(128 * lognum.steps_per_doubling - lognum.max_steps)
+
+// A doubt is only a bound if untrusted years give more than this share of it.
+const most_untrusted_share = 0.01
+
+// At that share, the trusted years give this many times as much as the untrusted.
+const trusted_per_untrusted: LogNum = stored((1.0 - most_untrusted_share) / most_untrusted_share)
+
 fn for_each_class<T: Owned>(make: fn(Class) -> T) -> List<T> {
   List.filled_by(growth.class_count, i => make(u8(i)))
 }
@@ -45,15 +59,19 @@ pub fn likelihoods(master: [Class], rings: [Class]) -> List<LogNum> {
 pub fn explain(master: [Class], rings: [Class], last_year: Size) -> Explanation {
   way = lognum.likeliest_way(master, rings, ring_chances, missing_chances, last_year)
     else panic("a ranked date is possible")
+
+  // Being ranked makes a date possible and trusted. Its shares could still be refused if their
+  // beginnings were 0.01 from adding up to one, but the longest timbers that can be ranked measure
+  // within 0.0006. That isn't proved.
   shares = lognum.shares(master, rings, ring_chances, missing_chances, last_year) catch _ {
-    panic("a ranked date is trusted")
+    panic("a ranked date is possible and trusted, and its beginnings add up to about one")
   }
 
   Explanation(way, shares)
 }
 
-// Returns the doubt of a date that `rank` gave. Saturation may have raised an untrusted likelihood
-// by any amount, so it's only a bound if those give more than a hundredth of it.
+// Returns the doubt of a date that `rank` gave, which is only a bound if too much of it is
+// untrusted.
 pub fn doubt_of(by_year: [LogNum], last_year: Size, margin: Int) -> Doubt {
   doubt = lognum.doubt(by_year, last_year, margin) else panic("a ranked date is possible")
 
@@ -68,7 +86,7 @@ pub fn doubt_of(by_year: [LogNum], last_year: Size, margin: Int) -> Doubt {
     if likelihood < least_trusted { untrusted.push(likelihood) } else { trusted.push(likelihood) }
   }
 
-  is_bound = lognum.sum(untrusted).mul(stored(99.0)) > lognum.sum(trusted)
+  is_bound = lognum.sum(untrusted).mul(trusted_per_untrusted) > lognum.sum(trusted)
   if is_bound { :below(doubt) } else { :about(doubt) }
 }
 
@@ -76,17 +94,10 @@ fn stored(chance: F64) -> LogNum {
   lognum.from_f64(chance) catch e { panic("the model gave a bad chance: {e}") }
 }
 
-// The model's chances never add up to one, so for any master and sample `lognum.least_trusted`
-// gives this, which is 2^40 times `smallest`.
-const least_trusted: LogNum = lognum.from_steps(40 * lognum.steps_per_doubling - lognum.max_steps)
-
-// This is 2^128 times `smallest`, and so well above `least_trusted`.
-const least_reliable: LogNum = lognum.from_steps(128 * lognum.steps_per_doubling - lognum.max_steps)
-
 // Returns up to `count` dates, likeliest first, and the earlier first if two tie. It leaves out a
-// year that's impossible, or whose likelihood is so faint that saturation may have raised it.
+// year that's impossible, or whose likelihood is below `ranking_floor`.
 pub fn rank(by_year: [LogNum], count: Size) -> List<Date> {
-  claim result.size == min(count, by_year.count(likelihood => likelihood >= least_reliable))
+  claim result.size == min(count, by_year.count(likelihood => likelihood >= ranking_floor))
   claim every date in result { is_from(date, by_year) }
   claim every date in result { lognum.zero < date.probability <= lognum.one }
   claim is_in_order(result)
@@ -99,7 +110,7 @@ pub fn rank(by_year: [LogNum], count: Size) -> List<Date> {
     invariant is_in_order(dates)
     invariant every year in 0..last_year { has_its_due(dates, count, year, by_year[year]) }
 
-    if likelihood < least_reliable { continue }
+    if likelihood < ranking_floor { continue }
     if dates.size == count and not (dates.last() is some(last) and last.likelihood < likelihood) {
       continue
     }
@@ -113,11 +124,11 @@ pub fn rank(by_year: [LogNum], count: Size) -> List<Date> {
   dates
 }
 
-// Whether a date has its own year's likelihood, which is reliable, and that year's share of the
-// sum.
+// Whether a date has its own year's likelihood, which is high enough to rank, and that year's
+// share of the sum.
 spec fn is_from(date: Date, by_year: [LogNum]) -> Bool {
   by_year.get(date.last_year) == date.likelihood
-    and date.likelihood >= least_reliable
+    and date.likelihood >= ranking_floor
     and date.likelihood.div(lognum.paired_sum(by_year)) returns share
     and date.probability == share
 }
@@ -132,9 +143,9 @@ spec fn is_in_order(dates: [Date]) -> Bool {
   }
 }
 
-// A reliable year is only left out of a full list, in which every date outranks it.
+// A year that's high enough is only left out of a full list, in which every date outranks it.
 spec fn has_its_due(dates: [Date], count: Int, year: Int, likelihood: LogNum) -> Bool {
-  likelihood < least_reliable
+  likelihood < ranking_floor
     or (any i in 0..dates.size { dates[i].last_year == year })
     or (dates.size == count and every i in 0..count { dates[i].outranks(year, likelihood) })
 }

@@ -123,19 +123,19 @@ test "every likelihood that can be ranked is one that the package trusts" {
   classes = for_each_class(class => class)
   expect lognum.least_trusted(classes, classes, ring_chances, missing_chances) is some(least)
     and least == least_trusted
-    and least <= least_reliable
+    and least <= ranking_floor
 }
 
 test "a doubt is a bound just when untrusted years give over a hundredth of it" {
   untrusted = each(lognum.smallest.mul(stored(1e11)), least_trusted.mul(lognum.from_steps(-1)))
-  (first, less, more) = (least_reliable, untrusted.mul(stored(98.9)), untrusted.mul(stored(99.1)))
+  (first, less, more) = (ranking_floor, untrusted.mul(stored(98.9)), untrusted.mul(stored(99.1)))
   expect doubt_of([untrusted, first, less], 1, 0) is :below(_)
   expect doubt_of([untrusted, first, more], 1, 0) is :about(_)
   expect doubt_of([untrusted, first, more, untrusted], 1, 0) is :below(_)
 }
 
 test "a year that's at the limit, impossible or within the margin doesn't make a bound" {
-  (faint, first) = (lognum.smallest, least_reliable)
+  (faint, first) = (lognum.smallest, ranking_floor)
   expect doubt_of([least_trusted, faint, first], 2, 1) is :about(_)
   expect doubt_of([lognum.zero, faint, first, faint], 2, 1) == :about(lognum.zero)
   expect doubt_of([faint, first], 1, 0) == :below(lognum.from_log2(-128.0))
