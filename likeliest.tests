@@ -1,5 +1,4 @@
-import random
-import ./helpers { Input, Mistake, input_with, panics }
+import ./helpers { Input, Mistake, draw_small_input, input_with, panics }
 import ./plain
 
 test "the likeliest way may skip nothing, where others skip" {
@@ -50,14 +49,8 @@ test "a way can skip nearly all of a long track" {
 
 // Chances are a few multiples of one unit, so many ways tie. The largest units leave the range.
 test "the likeliest way is the best and latest of all the ways" (seed: u32, scale: u8, size: u8) {
-  var rng = random.new(seed)
-  track = List.filled_by(1 + size % 11, _ => u8(rng.below(3)))
-  pattern = List.filled_by(1 + rng.below(6), _ => u8(rng.below(2)))
-  table = List.filled_by(9, _ => {
-    if rng.below(8) == 0 { zero } else { from_steps(rng.between(-3, 2) << (scale % 30)) }
-  })
-
-  (matched, skipped) = ([copy table[..2], copy table[2..4], copy table[4..6]], table[6..])
+  Input { track, pattern, matched, skipped } =
+    draw_small_input(seed, size, low: -3, high: 2, unit: 1 << (scale % 30))
   for ending in 0..track.size {
     ways = plain.possible_ways(track, pattern, matched, skipped, ending)
     found = likeliest_way(track, pattern, matched, skipped, ending)

@@ -1,4 +1,5 @@
 import random
+import ./helpers { Input, draw_input, draw_small_input }
 import ./plain { log2_sum }
 
 fn expect_near(found: [LogNum], expected: [F64]) {
@@ -162,14 +163,8 @@ test "shares are right where the likelihoods of going on are below the range" {
 
 // Chances run from nearly even to far enough apart to leave the range.
 test "shares are those of all the ways, or are rightly refused" (seed: u32, scale: u8, size: u8) {
-  var rng = random.new(seed)
-  track = List.filled_by(1 + size % 11, _ => u8(rng.below(3)))
-  pattern = List.filled_by(1 + rng.below(6), _ => u8(rng.below(2)))
-  table = List.filled_by(9, _ => {
-    if rng.below(8) == 0 { zero } else { from_steps(rng.between(-1000, 400) << (scale % 22)) }
-  })
-
-  (matched, skipped) = ([copy table[..2], copy table[2..4], copy table[4..6]], table[6..])
+  Input { track, pattern, matched, skipped } =
+    draw_small_input(seed, size, low: -1000, high: 400, unit: 1 << (scale % 22))
   for ending, likelihood in slide(track, pattern, matched, skipped) {
     least = least_trusted(track[..ending + 1], pattern, matched, skipped)
     ways = plain.possible_ways(track, pattern, matched, skipped, ending)
@@ -199,9 +194,10 @@ fn log2_total(ways: [plain.Listed]) -> F64 {
 // These are long enough to fill several rows, and to be worked out again from several columns.
 test "longer patterns get the plain version's shares" (seed: u32, length: u8, spare: u8) {
   var rng = random.new(seed)
-  pattern = List.filled_by(1 + length % 40, _ => u8(rng.below(2)))
-  track = List.filled_by(pattern.size + spare % 60, _ => u8(rng.below(3)))
-  table = List.filled_by(9, _ => from_steps(rng.between(-600_000, 100_000)))
-  matched = [copy table[..2], copy table[2..4], copy table[4..6]]
-  expect_plain_shares(track, pattern, matched, table[6..])
+  pattern_size = 1 + length % 40
+  input = draw_input(edit rng, pattern_size + spare % 60, pattern_size, (edit source) => {
+    from_steps(source.between(-600_000, 100_000))
+  })
+
+  expect_plain_shares(input.track, input.pattern, input.matched, input.skipped)
 }
