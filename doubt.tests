@@ -74,7 +74,11 @@ test "any list's doubt is within the stated error" (list: Likelihoods, place: u8
   expect_plain_doubt(list, Int(place) % list.size, margin % 8)
 }
 
-test "so is the doubt among close numbers and zeros" (seed: u32, count: u8, spread: u8) {
+test "a doubt among close numbers and zeros is within the stated error" (
+  seed: u32,
+  count: u8,
+  spread: u8,
+) {
   var rng = random.new(seed)
   top = each(max_steps, 0, 3_000_000 - max_steps)
   likelihoods = List.filled_by(1 + Int(count), _ => {

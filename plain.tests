@@ -1,4 +1,5 @@
-// The package's arithmetic, written plainly. The tuned code has to give these bits.
+// The package's calls, written plainly. The tuned code has to give the same bits, or be within its
+// stated error of the models that work in floats.
 //
 // Nothing here uses the package's tables, so a slip in one of those shows up as a difference.
 
@@ -65,6 +66,28 @@ pub fn slide(
     }
 
     ends.push(moved)
+  }
+
+  ends
+}
+
+// Slides in F64 logarithms, which can't saturate. Returns each likelihood's logarithm in steps.
+pub fn slide_in_floats(
+  track: [u8],
+  pattern: [u8],
+  matched: [List<LogNum>],
+  skipped: [LogNum],
+) -> List<F64> {
+  var states = List.filled(pattern.size, -F64.infinity()), ends = List<F64>()
+  for symbol in track {
+    var before = 0.0, moved = 0.0
+    for i, item in pattern {
+      moved = before + matched[symbol][item].log2()
+      before = states[i]
+      states[i] = log2_sum(moved, before + skipped[symbol].log2())
+    }
+
+    ends.push(moved * 65_536.0)
   }
 
   ends

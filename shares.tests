@@ -56,7 +56,7 @@ test "an ending below the range is refused" {
   expect shares([0, 0, 1, 0], [0, 0, 0], matched, [power(-3), half], 3) fails :untrusted
 }
 
-test "so is one with no limit, unless it's impossible" {
+test "an ending with no limit is refused as untrusted, unless it's impossible" {
   matched: List<List<LogNum>> = [[power(20_000), power(-20_000)]]
   expect shares([0, 0, 0], [0, 0, 1], matched, [zero], 2) fails :untrusted
   expect shares([0, 0, 0], [0, 0, 1], matched, [zero], 1) fails :impossible
@@ -128,7 +128,7 @@ test "shares are refused where their beginnings add up to too little" {
   expect_near([found.skips[20_000]], [0.5])
 }
 
-test "so are a long repetitive pattern's, which still has its likelihood and its likeliest way" {
+test "a long repetitive pattern's shares are refused, but it has a likelihood and a way" {
   set_time_limit(120s)
   (matched, skipped) = ([List.filled(1, from_f64(0.99))], [from_f64(0.001)])
   (track, pattern) = (zeros(10_030), zeros(10_000))

@@ -38,13 +38,13 @@ test "sliding gives the plain version's bits" (seed: u32, length: u8, spare: u8,
   _ = check_slide(seed, 1 + length % 70, spare, -(spread % 65), spread % 3)
 }
 
-test "so does a pattern that just fills a row or a strip, or spills over" {
+test "a pattern that just fills a row or a strip, or spills over, gets the plain version's bits" {
   set_time_limit(120s)
   length = each(1, 2, 16, 17, 18, 256, 257, 258, 513, 530)
   _ = check_slide(1, length, length + each(-1, 0, 1, 200), -12, 0)
 }
 
-test "so do likelihoods that run into either end of the range" {
+test "likelihoods that run into either end of the range have the plain version's bits" {
   set_time_limit(120s)
   expect check_slide(2, 560, 900, -64, -56).has(smallest)
   expect check_slide(3, 560, 900, 56, 64).has(largest)
@@ -53,7 +53,7 @@ test "so do likelihoods that run into either end of the range" {
 }
 
 // The scaled states move fastest when matches and skips are at opposite limits.
-test "so do the most extreme chances that the strips take" {
+test "the most extreme chances that the strips take give the plain version's bits" {
   set_time_limit(120s)
   (matched, skipped) = (from_steps(each(-reach, reach)), from_steps(each(-reach, reach)))
   (track, pattern) = (List.filled(900, u8(0)), List.filled(each(40, 520), u8(0)))
@@ -61,7 +61,11 @@ test "so do the most extreme chances that the strips take" {
     == plain.slide(track, pattern, [[matched]], [skipped])
 }
 
-test "so do any chances at all" (track: List<Bool>, pattern: List<Bool>, table: [LogNum; 6]) {
+test "sliding with any chances at all gives the plain version's bits" (
+  track: List<Bool>,
+  pattern: List<Bool>,
+  table: [LogNum; 6],
+) {
   (symbols, items) = (track.map(bit => u8(bit)), pattern.map(bit => u8(bit)) + [u8(1)])
   matched = [copy table[..2], copy table[2..4]]
   expect slide(symbols, items, matched, table[4..])

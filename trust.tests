@@ -1,28 +1,11 @@
-import ./plain { log2_sum }
-
-// Slides in F64 logarithms, which can't saturate. Returns each likelihood's logarithm in steps.
-fn wide_slide(track: [u8], pattern: [u8], matched: [List<LogNum>], skipped: [LogNum]) -> List<F64> {
-  var states = List.filled(pattern.size, -F64.infinity()), ends = List<F64>()
-  for symbol in track {
-    var before = 0.0, moved = 0.0
-    for i, item in pattern {
-      moved = before + matched[symbol][item].log2()
-      before = states[i]
-      states[i] = log2_sum(moved, before + skipped[symbol].log2())
-    }
-
-    ends.push(moved * 65_536.0)
-  }
-
-  ends
-}
+import ./plain
 
 // Checks all that `least_trusted` promises, and returns how many likelihoods it vouches for.
 fn count_trusted(track: [u8], pattern: [u8], matched: [List<LogNum>], skipped: [LogNum]) -> Int {
   ends = slide(track, pattern, matched, skipped)
   least = least_trusted(track, pattern, matched, skipped)
   var count = 0
-  for at, expected in wide_slide(track, pattern, matched, skipped) {
+  for at, expected in plain.slide_in_floats(track, pattern, matched, skipped) {
     expect (ends[at] == zero) == (expected == -F64.infinity())
     if least is some(floor) and ends[at] != zero {
       (excess, error) = (ends[at].log2() * 65_536.0 - expected, 0.625 * F64(at + 1))
@@ -51,7 +34,7 @@ test "a likelihood that saturated and then rose again isn't trusted" {
   expect count_trusted(track, pattern[100..], matched, skipped) == 171
 }
 
-test "nor is one that large chances lift all the way back to the middle of the range" {
+test "a saturated likelihood that's lifted back to the middle of the range isn't trusted" {
   matched: List<List<LogNum>> = [[smallest, from_log2(16_000.0)], [zero, from_log2(16_000.0)]]
   ends = slide([0, 0, 1], [0, 0, 1], matched, [zero, zero])
   expect ends[2] == smallest.mul(from_log2(16_000.0))
@@ -120,7 +103,7 @@ test "odds are trusted on a long track" {
   expect count_trusted(track, pattern, matched, skipped) == 19_991
 }
 
-test "so are odds that depend on the symbol and the item" {
+test "odds that depend on the symbol and the item are trusted on a long track" {
   set_time_limit(120s)
   track = List.filled_by(20_000, at => u8(at % 4))
   pattern = track[..50]
@@ -133,7 +116,7 @@ test "so are odds that depend on the symbol and the item" {
   expect count_trusted(track, pattern, matched, skipped) == 19_951
 }
 
-test "so are a match and a skip that only pass one together" {
+test "a match and a skip that only pass one together are trusted on a long track" {
   set_time_limit(120s)
   (track, pattern) = (zeros(100_000), zeros(10))
   matched: List<List<LogNum>> = [[from_f64(0.9)]]
@@ -152,7 +135,10 @@ test "a likelihood that odds lifted from the bottom is under the limit on a long
   ends = slide(track, pattern, matched, skipped)
   least = least_trusted(track, pattern, matched, skipped) else panic("there's a limit")
   expect ends[4999].log2().is_near(-30_767.0, 1.0)
-  expect (wide_slide(track, pattern, matched, skipped)[4999] / 65_536.0).is_near(-37_999.0, 1.0)
+  expect (plain.slide_in_floats(track, pattern, matched, skipped)[4999] / 65_536.0).is_near(
+    -37_999.0,
+    1.0,
+  )
   expect least.log2() <= -26_718.0 and ends.all(end => end < least)
 }
 
