@@ -164,7 +164,7 @@ To time your own machine:
     stet build bench/caller.stet -o tmp/caller && tmp/caller
     stet build bench/slide.stet -o tmp/slide && tmp/slide
     stet build bench/trust.stet -o tmp/trust && tmp/trust
-    stet build bench/explain.stet -o tmp/explain && tmp/explain
+    stet build bench/questions.stet -o tmp/questions && tmp/questions
     stet build bench/doubt.stet -o tmp/doubt && tmp/doubt
 
 ## What's proved
@@ -220,7 +220,7 @@ The tables behind `add` and `from_f64` are proved by having the compiler try eve
 - `from_f64` on subnormals, and on the 1 float in 300 that's too near a tie for the table. Those go through std's `log2`.
 - The values that `to_f64`, `ln`, `log2` and `log10` give, when `to_f64` gives none, and printing.
 - That a larger term never makes `add` give less.
-- How the times of `slide` and `least_trusted` grow, which bench/slide.stet and bench/trust.stet check. bench/explain.stet checks the times of `likeliest_way` and `shares`, and their memory was measured by hand. bench/memory.stet and trellis.tests check that unused symbols cost none that grows with the pattern. bench/doubt.stet checks the time of `doubt`.
+- How the times of `slide` and `least_trusted` grow, which bench/slide.stet and bench/trust.stet check. bench/questions.stet checks the times of `likeliest_way` and `shares`, and their memory was measured by hand. bench/memory.stet and trellis.tests check that unused symbols cost none that grows with the pattern. bench/doubt.stet checks the time of `doubt`.
 - That the shares of the demo's timbers are within 0.002, which is tested against F64 logarithms, what `--explain` lists, and the column that `--margin` adds, including when a doubt is a bound and that the truth is below it.
 - That the shares of a timber's first date aren't refused, which `--explain` relies on. On hundreds of timbers of 8,600 rings, the beginnings added up to within 0.0006 of one.
 - That the vector instructions which a build chooses give these bits. test/full_size.sh runs them with and without AVX-512.

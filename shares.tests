@@ -112,7 +112,7 @@ test "odds have shares on a long track, and one below the range isn't zero" {
   expect zero < found.skips[1] < power(-30_000)
 }
 
-// bench/explain.stet has this, and the next, on longer tracks.
+// bench/questions.stet has this, and the next, on longer tracks.
 test "shares are refused where a skip's chance of one has lost too many small terms" {
   set_time_limit(120s)
   expect shares(zeros(100_000), zeros(2), [[power(-20)]], [one], 99_999) fails :untrusted
@@ -141,7 +141,7 @@ test "a long repetitive pattern's shares are refused, but it has a likelihood an
   expect_near([found.beginnings[5]], [0.368])
 }
 
-// bench/explain.stet has this on a track of 300,000.
+// bench/questions.stet has this on a track of 300,000.
 test "a symbol that matches badly is probably skipped" {
   set_time_limit(120s)
   track = zeros(700) + [u8(1)] + zeros(499)

@@ -5,6 +5,7 @@
 import lognum { LogNum, Shares, Way }
 import random
 import tasks
+import ./tables
 
 const pattern_size = 1_000_000
 const ending = pattern_size + 49
@@ -26,8 +27,8 @@ fn ask_all(symbols: [u8], row_count: Size) -> Answers {
   var rng = random.new(1)
   items = List.filled_by(pattern_size + 100, _ => u8(rng.below(4)))
   (track, pattern) = (items.map(item => symbols[item]), items[50..ending + 1])
-  var matched = List.filled(row_count, List.filled(4, lognum.from_f64(0.003)))
-  for item, symbol in symbols { matched[symbol][item] = lognum.from_f64(0.99) }
+  matched =
+    tables.pairing(symbols, row_count, same: lognum.from_f64(0.99), other: lognum.from_f64(0.003))
 
   // A chance of zero makes `slide` go by symbols, and not in strips.
   skip = lognum.from_log2(-7.0)

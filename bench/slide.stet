@@ -3,6 +3,7 @@
 
 import lognum { LogNum }
 import random
+import ./tables
 
 data Shape { track_size: Size, pattern_size: Size, symbol_count: Size }
 
@@ -53,8 +54,8 @@ fn nanoseconds_per_state(shape: Shape, chances: Chances) -> F64 {
   count = shape.symbol_count
   track = List.filled_by(shape.track_size, _ => u8(rng.below(count)))
   pattern = List.filled_by(shape.pattern_size, _ => u8(rng.below(count)))
-  var matched = List.filled(count, List.filled(count, lognum.from_log2(chances.mismatch)))
-  for symbol, edit by_item in matched { by_item[symbol] = lognum.from_f64(0.9) }
+  matched =
+    tables.diagonal(count, same: lognum.from_f64(0.9), other: lognum.from_log2(chances.mismatch))
   skipped = List.filled(count, lognum.from_log2(chances.skip))
 
   var best: Duration = 1h

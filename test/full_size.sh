@@ -49,8 +49,8 @@ timeout 60 "$dir/slide"
 stet build bench/trust.stet -o "$dir/trust"
 timeout 60 "$dir/trust"
 
-stet build bench/explain.stet -o "$dir/explain"
-timeout 120 "$dir/explain"
+stet build bench/questions.stet -o "$dir/questions"
+timeout 120 "$dir/questions"
 
 stet build bench/doubt.stet -o "$dir/doubt"
 timeout 60 "$dir/doubt"

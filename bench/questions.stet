@@ -1,8 +1,10 @@
-// Times `likeliest_way` and `shares` on each shape of input, and checks their answers. It fails if
-// asking both takes 10 seconds.
+// Times the two questions about an ending, `likeliest_way` and `shares`, and checks their answers.
+// It fails if asking both takes 10 seconds. It then checks, without timing them, that the shares of
+// two long repetitive inputs are refused.
 
 import lognum { LogNum, Shares, Way }
 import random
+import ./tables
 
 const time_limit = 10s
 
@@ -19,8 +21,8 @@ fn main() {
   random_symbols("chances of zero", 300_000, 1000, mismatch: lognum.zero)
   random_symbols("a short pattern", 3_000_000, 2, mismatch: power(-3))
   random_symbols("a pattern nearly as long as its track", 300_000, 299_900, mismatch: power(-3))
-  repeats(1_000_000, 2, power(-20), lognum.one, log10_likelihood: -6.738)
-  repeats(
+  check_refusal(1_000_000, 2, power(-20), lognum.one, log10_likelihood: -6.738)
+  check_refusal(
     100_200,
     100_000,
     lognum.from_f64(0.99),
@@ -55,12 +57,10 @@ fn random_symbols(name: Str, track_size: Size, pattern_size: Size, mismatch: Log
   var rng = random.new(1)
   track = List.filled_by(track_size, _ => u8(rng.below(4)))
   beginning = track_size - pattern_size
-  var matched = List.filled(4, List.filled(4, mismatch))
-  for symbol, edit by_item in matched { by_item[symbol] = lognum.from_f64(0.99) }
   input = Input {
     track,
     pattern: copy track[beginning..],
-    matched,
+    matched: tables.diagonal(4, same: lognum.from_f64(0.99), other: mismatch),
     skipped: List.filled(4, power(-7)),
   }
 
@@ -70,7 +70,7 @@ fn random_symbols(name: Str, track_size: Size, pattern_size: Size, mismatch: Log
 }
 
 // With one kind of symbol, `slide` loses so much that the shares have to be refused.
-fn repeats(
+fn check_refusal(
   track_size: Size,
   pattern_size: Size,
   chance: LogNum,
