@@ -28,7 +28,8 @@ pub fn likeliest_way(
   skipped: [LogNum],
   ending: Int,
 ) -> Way? {
-  require can_slide(track, pattern, matched, skipped), 0 <= ending < track.size
+  require pattern.size >= 1, has_skips(track, skipped), has_matches(pattern, matched, skipped.size)
+  require 0 <= ending < track.size
   spec matching = Matching { track, pattern, matched, skipped }
   claim (result is none) == (matching.best_ending(ending) is none)
   claim if result is some(way) and matching.best_ending(ending) is some(log) {

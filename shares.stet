@@ -33,7 +33,8 @@ pub fn shares(
   skipped: [LogNum],
   ending: Int,
 ) -> Shares fails NoShares {
-  require can_slide(track, pattern, matched, skipped), 0 <= ending < track.size
+  require pattern.size >= 1, has_skips(track, skipped), has_matches(pattern, matched, skipped.size)
+  require 0 <= ending < track.size
   spec matching = Matching { track, pattern, matched, skipped }
   spec lift = matching.up_to(ending).lift()
   claim if matching.ending(ending) == zero {

@@ -19,7 +19,7 @@ pub fn slide(
   matched: [List<LogNum>],
   skipped: [LogNum],
 ) -> List<LogNum> {
-  require can_slide(track, pattern, matched, skipped)
+  require pattern.size >= 1, has_skips(track, skipped), has_matches(pattern, matched, skipped.size)
   spec matching = Matching { track, pattern, matched, skipped }
   claim matching.is_answer(result)
 
@@ -29,19 +29,14 @@ pub fn slide(
   }
 }
 
-// What every call that takes the arguments of a `slide` requires of them.
-inline fn can_slide(
-  track: [u8],
-  pattern: [u8],
-  matched: [List<LogNum>],
-  skipped: [LogNum],
-) -> Bool {
-  claim result == is_covered(track, pattern, matched, skipped)
+// Every call that takes the arguments of a `slide` requires these two. They aren't one function,
+// because a caller that can't prove all of a clause has to run all of it, loops included.
+inline fn has_skips(track: [u8], skipped: [LogNum]) -> Bool {
+  track.all(symbol => symbol < skipped.size)
+}
 
-  pattern.size >= 1
-    and matched.size == skipped.size
-    and track.all(symbol => symbol < skipped.size)
-    and matched.all(by_item => pattern.all(item => item < by_item.size))
+inline fn has_matches(pattern: [u8], matched: [List<LogNum>], row_count: Size) -> Bool {
+  matched.size == row_count and matched.all(by_item => pattern.all(item => item < by_item.size))
 }
 
 spec fn is_covered(track: [u8], pattern: [u8], matched: [List<LogNum>], skipped: [LogNum]) -> Bool {

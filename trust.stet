@@ -31,7 +31,7 @@ pub fn least_trusted(
   matched: [List<LogNum>],
   skipped: [LogNum],
 ) -> LogNum? {
-  require can_slide(track, pattern, matched, skipped)
+  require pattern.size >= 1, has_skips(track, skipped), has_matches(pattern, matched, skipped.size)
   spec matching = Matching { track, pattern, matched, skipped }
   claim (result is none) == (matching.lift() >= max_steps)
   claim if result is some(least) {
