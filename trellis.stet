@@ -6,7 +6,8 @@
 
 part of lognum
 
-// The track stops at the ending.
+// The track stops at the ending. Bounds in this file are in a `where` or a plain `require`, since a
+// build uses those to drop guards from each step of a walk.
 type Trellis {
   track: [u8],
   pattern: [u8],
@@ -15,10 +16,8 @@ type Trellis {
   ending: Size,
   in_order: List<List<LogNum>>,
   stride: Int where it >= 1,
-}
-  claim is_covered(@track, @pattern, @matched, @skipped),
-    @pattern.size <= @track.size,
-    @track.size == @ending + 1
+} where 1 <= pattern.size <= track.size and track.size == ending + 1
+  claim is_covered(@track, @pattern, @matched, @skipped)
   claim @in_order.size == @matched.size
   claim every at in 0..=@ending {
     is_in_order(@in_order[@track[at]], @pattern, @matched[@track[at]])
@@ -64,7 +63,7 @@ fn Trellis.new(track: [u8], pattern: [u8], matched: [List<LogNum>], skipped: [Lo
 
 // The symbol at `at` can only match the items from `first` up to `end`, or the others wouldn't fit.
 fn Trellis.first(self, at: Size) -> Size {
-  proved require at <= @ending
+  require at <= @ending
 
   max(at + @pattern.size - 1 - @ending, 0)
 }
@@ -73,7 +72,7 @@ fn Trellis.end(self, at: Size) -> Size { min(at + 1, @pattern.size) }
 
 // The chances that the symbol at `at` matches each of those items.
 fn Trellis.matches(self, at: Size) -> [LogNum] {
-  proved require at <= @ending
+  require at <= @ending
   claim result.size == @end(at) - @first(at)
   claim every i in 0..result.size { result[i] == @matching().match_chance(at, @first(at) + i) }
 
@@ -81,7 +80,7 @@ fn Trellis.matches(self, at: Size) -> [LogNum] {
 }
 
 fn Trellis.skip(self, at: Size) -> LogNum {
-  proved require at <= @ending
+  require at <= @ending
   claim result == @matching().skip_chance(at)
 
   @skipped[@track[at]]
@@ -92,9 +91,8 @@ fn first_kept<S: State>() -> List<Column<S>> { [Column { at: 0, states: [S.start
 
 // Returns the column at `goal`, from the last one that was kept. Goals have to count down by one.
 fn Trellis.pop_column<S: State>(self, edit kept: List<Column<S>>, goal: Size) -> Column<S> {
-  proved require goal <= @ending,
-    are_stacked(kept, goal + 1),
-    every column in kept { @has_column(column) }
+  require goal <= @ending
+  proved require are_stacked(kept, goal + 1), every column in kept { @has_column(column) }
   claim terminates
   claim result.at == goal, @has_column(result)
   claim are_stacked(kept, goal), every column in kept { @has_column(column) }
@@ -112,7 +110,8 @@ fn Trellis.pop_column<S: State>(self, edit kept: List<Column<S>>, goal: Size) ->
 }
 
 fn Trellis.next_column<S: State>(self, column: Column<S>) -> Column<S> {
-  proved require column.at < @ending, @has_column(column)
+  require column.at < @ending
+  proved require @has_column(column)
   claim result.at == column.at + 1, @has_column(result)
 
   (at, states) = (column.at, column.states[..])

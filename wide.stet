@@ -66,7 +66,9 @@ fn wide_add(a: Wide, b: Wide) -> Wide { wide_either(a, one, b, one) }
 fn share_of(part: Wide, total: Wide) -> LogNum {
   proved require total != wide_zero
 
-  if part == wide_zero { zero } else { from_steps_saturating(part - total) }
+  // As an argument, this would be worked out in 128 bits.
+  steps = part - total
+  if part == wide_zero { zero } else { from_steps_saturating(steps) }
 }
 
 // The compiler only vectorizes this if it's written in rows.
