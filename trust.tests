@@ -135,10 +135,8 @@ test "a likelihood that odds lifted from the bottom is under the limit on a long
   ends = slide(track, pattern, matched, skipped)
   least = least_trusted(track, pattern, matched, skipped) else panic("there's a limit")
   expect ends[4999].log2().is_near(-30_767.0, 1.0)
-  expect (plain.slide_in_floats(track, pattern, matched, skipped)[4999] / 65_536.0).is_near(
-    -37_999.0,
-    1.0,
-  )
+  true_steps = plain.slide_in_floats(track, pattern, matched, skipped)[4999]
+  expect (true_steps / 65_536.0).is_near(-37_999.0, 1.0)
   expect least.log2() <= -26_718.0 and ends.all(end => end < least)
 }
 
