@@ -346,6 +346,8 @@ pub fn later_symbols_change_neither_shares_nor_refusals(
   claim result
 
   on_the_whole_track = outcome(track, pattern, matched, skipped, ending)
+
+  // Every state that leads to the ending is the same on both tracks.
   proof lognum.shares_are_unchanged(Matching { track, pattern, matched, skipped }, ending)
   on_the_whole_track == outcome(track[..ending + 1], pattern, matched, skipped, ending)
 }

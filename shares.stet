@@ -88,6 +88,7 @@ fn Trellis.shares(self) -> Shares {
   var skips = List.filled(size, zero), beginnings = List.filled(size, zero)
   var ahead = Ahead(@pattern.size), terms = List.filled(@pattern.size, zero)
   for at in reverse 0..size {
+    // `ahead` and the shares are right from `at` on.
     invariant @has_ahead(ahead, at)
     invariant every i in at..size {
       skips[i] == matching.skip_share(@ending, i, total)
